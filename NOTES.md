@@ -1,0 +1,22 @@
+# Notes
+
+## Open questions about the spec
+- **Is a division wrong if an observation crosses from one block to another?** The spec has the
+  surveyor supply blocks, but not junctions. So it's accepted, and one end of that observation
+  becomes a junction.
+- **Is a mark that's listed but never observed "a part that no benchmark reaches"?** It's taken not
+  to be, so that an office can use its whole list of benchmarks or coordinates. The report names
+  each such mark, and leaves it out.
+- **What's an outlier, and what scales the standard errors?** The spec doesn't say. The standard
+  error of unit weight is estimated from the residuals unless the surveyor gives it, and each
+  residual is tested at a significance of 0.1%.
+
+## Rules that must always hold
+1. My heights are those of a single undivided adjustment, to within 0.001 mm, however the marks are
+   divided and whatever order the blocks finish in. So are my standard errors and residuals.
+2. Every mark is interior to exactly one block, or is a junction.
+3. Every observation joins marks of one block, or junction marks only, and counts exactly once.
+4. The junction system holds all of each finished block's contribution, and none of any other's.
+5. If no benchmark reaches a part of my network, I get no heights, and I'm told that part's marks.
+   A network that benchmarks do reach is never refused for that.
+6. A benchmark keeps the height that I gave it.
