@@ -1,0 +1,101 @@
+// Reads the surveyor's CSV files. Columns are found by name, and any others are ignored.
+import csv
+import ./network { Mark, Network, Observation }
+
+// These are far beyond any survey, and keep products of weights and heights from overflowing.
+const max_magnitude = 1e12
+const min_magnitude = 1e-12
+
+pub data InvalidInput { line: Size, message: Text }
+
+// Reads the columns mark and height.
+pub fn read_benchmarks(text: Str) -> Map<Text, F64> {
+  var heights = Map<Text, F64>()
+  each_row(text, ["mark", "height"], row => {
+    name = mark_name(row, "mark")
+    if heights.has(name) { fail invalid(row, "{name} is listed twice") }
+    heights[name] = number(row, "height")
+  })
+
+  heights
+}
+
+// Reads the columns from, to, difference, and length or weight. The network's marks are those that
+// the observations name, in the order of their first mention.
+pub fn read_network(text: Str, benchmarks: Map<Text, F64>) -> Network {
+  var positions = Map<Text, Size>(), observations = List<Observation>()
+  each_row(text, ["from", "to", "difference"], row => {
+    from = position_of(edit positions, mark_name(row, "from"))
+    to = position_of(edit positions, mark_name(row, "to"))
+    if from == to { fail invalid(row, "from and to are the same mark") }
+    difference = number(row, "difference")
+    observations.push(Observation { from, to, difference, weight: weight(row), line: row.line })
+  })
+
+  if observations.is_empty() {
+    fail InvalidInput { line: 1, message: "there are no observations" }
+  }
+
+  marks = positions.keys().map(name => Mark { name, fixed_height: benchmarks.get(name) })
+  Network { marks, observations }
+}
+
+fn position_of(edit positions: Map<Text, Size>, name: Str) -> Size {
+  next = positions.size
+  positions.get_or_insert(name, next)
+}
+
+// A leveled line's variance grows with its length, so one kilometer has a weight of 1.
+fn weight(row: csv.Reader) -> F64 {
+  has_length = not cell(row, "length").is_empty()
+  has_weight = not cell(row, "weight").is_empty()
+  if has_length == has_weight { fail invalid(row, "give a length or a weight, and not both") }
+  if has_length { 1.0 / positive_number(row, "length") } else { positive_number(row, "weight") }
+}
+
+fn each_row(text: Str, columns: [Str], handle: fn(csv.Reader) fails InvalidInput) {
+  {
+    var reader = csv.named_reader(text, ',')
+    reader.rename_columns(name => name.trim().lower_ascii())
+    for column in columns {
+      if not reader.names.any(name => name == column) {
+        fail InvalidInput { line: 1, message: "the header has no column called {column}" }
+      }
+    }
+
+    while reader.next() {
+      // A spreadsheet writes an empty row as a line of commas.
+      if not reader.row.all(each => each.is_blank()) { handle(reader) }
+    }
+  } catch csv.ParseError(e) {
+    fail InvalidInput { line: e.line, message: "{e.kind.message()}" }
+  }
+}
+
+// A column that the file doesn't have reads as blank.
+fn cell(row: csv.Reader, column: Str) -> Text { (row.get(column) else "").trim() }
+
+fn mark_name(row: csv.Reader, column: Str) -> Text {
+  name = cell(row, column)
+  if name.is_empty() { fail invalid(row, "{column} is blank") }
+  name
+}
+
+fn number(row: csv.Reader, column: Str) -> F64 {
+  value = cell(row, column).to_float() else fail invalid(row, "{column} isn't a number")
+  if value.abs() > max_magnitude { fail invalid(row, "{column} is beyond 1e12") }
+  value
+}
+
+fn positive_number(row: csv.Reader, column: Str) -> F64 {
+  value = number(row, column)
+  if value < min_magnitude {
+    fail invalid(row, "{column} has to be positive, and at least 1e-12")
+  }
+
+  value
+}
+
+fn invalid(row: csv.Reader, message: Str) -> InvalidInput {
+  InvalidInput { line: row.line, message }
+}

@@ -1,0 +1,52 @@
+test "a network is read with lengths or weights, as a spreadsheet writes it" {
+  benchmarks = read_benchmarks("mark,height\nB,10.5\nunused,3\n")
+  network = read_network(
+    "\u{feff}Note, From ,TO,difference,length,weight\r\n"
+      + "x, A ,B,1.25,4,\r\n,,,,,\r\n\r\n,B,\"C, east\",-2,,3\r\n",
+    benchmarks,
+  )
+
+  expect network.marks
+    == [Mark { name: "A" }, Mark { name: "B", fixed_height: 10.5 }, Mark { name: "C, east" }]
+  expect network.observations == [
+    Observation { from: 0, to: 1, difference: 1.25, weight: 0.25, line: 2 },
+    Observation { from: 1, to: 2, difference: -2.0, weight: 3.0, line: 5 },
+  ]
+}
+
+fn outcome(read: fn() fails InvalidInput) -> Text {
+  read() catch e { return "{e.line}: {e.message}" }
+  "accepted"
+}
+
+fn observation_outcome(row: Str) -> Text {
+  outcome(() => {
+    _ = read_network("from,to,difference,length,weight\n{row}\n", Map())
+  })
+}
+
+test observation_outcome {
+  "A,B,-1e12,1e-12," => "accepted"
+  "A,B,0,,1e12"      => "accepted"
+  ""                 => "1: there are no observations"
+  "A,A,1,1,"         => "2: from and to are the same mark"
+  "A, ,1,1,"         => "2: to is blank"
+  "A,B,nan,1,"       => "2: difference isn't a number"
+  "A,B,-2e12,1,"     => "2: difference is beyond 1e12"
+  "A,B,1,,"          => "2: give a length or a weight, and not both"
+  "A,B,1,1,1"        => "2: give a length or a weight, and not both"
+  "A,B,1,0,"         => "2: length has to be positive, and at least 1e-12"
+  "A,B,1,,-1"        => "2: weight has to be positive, and at least 1e-12"
+  "A,\"B,1,1,"       => "2: a quote isn't closed"
+}
+
+fn benchmarks_outcome(text: Str) -> Text {
+  outcome(() => { _ = read_benchmarks(text) })
+}
+
+test benchmarks_outcome {
+  ""                        => "1: the header has no column called mark"
+  "mark,level\nA,1"         => "1: the header has no column called height"
+  "mark,height\nA,"         => "2: height isn't a number"
+  "mark,height\nA,1\n A ,2" => "3: A is listed twice"
+}

@@ -1,0 +1,19 @@
+// A leveling network. Heights are in meters, and a mark is known by its position in `marks`.
+
+pub data Mark {
+  name: Text,
+  fixed_height: F64? = none,  // Only a benchmark has one.
+}
+
+pub data Observation {
+  from: Size,
+  to: Size,
+  difference: F64,  // The height of `to`, less the height of `from`.
+  weight: F64,
+  line: Size = 0,  // Where it is in the surveyor's file.
+}
+
+pub data Network { marks: List<Mark>, observations: List<Observation> }
+  where observations.all(each => each.from < marks.size and each.to < marks.size)
+
+pub fn Mark.is_benchmark(self) -> Bool { @fixed_height is not none }
