@@ -3,6 +3,7 @@ import cli
 import io
 import system
 import ./input { InvalidInput }
+import ./reach
 
 // Adjusts a leveling network by Helmert blocking.
 data Options {
@@ -33,6 +34,11 @@ fn read_file<T: Owned>(file: cli.File, parse: fn(Str) -> T fails InvalidInput) -
 fn run(options: Options) {
   benchmarks = read_file(options.benchmarks, input.read_benchmarks)
   network = read_file(options.observations, text => input.read_network(text, benchmarks))
+  reach.check(network) catch e {
+    messages = e.parts.map(names => "no benchmark reaches these marks: {names.join(", ")}")
+    fail Failure { cause: :refused, messages }
+  }
+
   text = "{network.marks.size} marks, {network.observations.size} observations\n"
   io.write_stdout(text) catch e {
     fail Failure { cause: :output_lost, messages: ["the report is incomplete: {e.unquoted()}"] }

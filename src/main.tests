@@ -42,3 +42,26 @@ test "a report that can't be written exits with 3" with scenarios {
     expect process.wait_for_exit(1m) == 3
   })
 }
+
+test "a network with unreached parts is refused, and their marks are named" with scenarios {
+  with_tool(() => {
+    write_file("apart.csv", loop_observations + "P,Q,1,1\nX,Y,1,1\nR,Q,1,1\n")
+    expect run_command("apart.csv fixed.csv") == CommandResult {
+      exit_code: 1,
+      stderr: "helmert: no benchmark reaches these marks: P, Q, R\n"
+        + "helmert: no benchmark reaches these marks: X, Y\n",
+    }
+  })
+}
+
+test "a refusal names all of a large part" with scenarios {
+  with_tool(() => {
+    rows = List.filled_by(999, i => "P{i},P{i + 1},1,1\n").join("")
+    names = List.filled_by(1000, i => "P{i}").join(", ")
+    write_file("apart.csv", loop_observations + rows)
+    expect run_command("apart.csv fixed.csv") == CommandResult {
+      exit_code: 1,
+      stderr: "helmert: no benchmark reaches these marks: {names}\n",
+    }
+  })
+}
