@@ -19,3 +19,30 @@ pub fn network_of(
 pub fn observe(from: Size, to: Size, difference: F64 = 0.0, weight: F64 = 1.0) -> Observation {
   Observation { from, to, difference, weight }
 }
+
+type Millimeters = Int where -50_000 <= it <= 50_000
+type Tenths = Int where 1 <= it <= 200
+pub data Line { from: SampleMark, to: SampleMark, difference: Millimeters, weight: Tenths }
+
+// What a network is generated from.
+pub data Survey { benchmarks: List<(SampleMark, Millimeters)>, lines: List<Line> }
+
+// Returns a network that benchmarks reach. M0 is always one, and a mark that no line ties to an
+// earlier mark gets a line from the one before it.
+pub fn Survey.network(self) -> Network {
+  var observations = @lines
+    .filter(line => line.from != line.to)
+    .map(
+      line => observe(line.from, line.to, F64(line.difference) / 1000.0, F64(line.weight) / 10.0)
+    )
+  for mark in 1..mark_count {
+    if not observations.any(each => max(each.from, each.to) == mark) {
+      observations.push(observe(mark - 1, mark, 0.5))
+    }
+  }
+
+  benchmarks = @benchmarks.map(((mark, height)) => (Int(mark), F64(height) / 1000.0))
+  network_of(mark_count, [(0, 100.0)] + benchmarks, observations)
+}
+
+pub fn is_close(a: F64, b: F64) -> Bool { (a - b).abs() <= 1e-9 }

@@ -1,0 +1,59 @@
+// The single undivided solution, as a textbook gives it: form the dense normal equations, and
+// invert them. It shares no code with the program.
+import ./network { Network }
+
+pub data Undivided { heights: List<F64>, inverse: List<List<F64>> }
+
+pub fn undivided(network: Network) -> Undivided {
+  size = network.marks.size
+  var normal = List.filled(size, List.filled(size, 0.0)), right = List.filled(size, 0.0)
+  for each in network.observations {
+    for (row, row_sign) in [(each.from, -1.0), (each.to, 1.0)] {
+      if network.marks[row].fixed_height is not none { continue }
+      right[row] += row_sign * each.weight * each.difference
+      for (column, column_sign) in [(each.from, -1.0), (each.to, 1.0)] {
+        term = row_sign * column_sign * each.weight
+        match network.marks[column].fixed_height {
+          some(height) => right[row] -= term * height
+          none => normal[row][column] += term
+        }
+      }
+    }
+  }
+
+  // A benchmark's row just says what its height is.
+  for row, mark in network.marks {
+    if mark.fixed_height is some(height) {
+      normal[row][row] = 1.0
+      right[row] = height
+    }
+  }
+
+  var inverse = inverted(normal), heights = List.filled(size, 0.0)
+  for row, mark in network.marks {
+    for column in 0..size { heights[row] += inverse[row][column] * right[column] }
+    if mark.fixed_height is not none { inverse[row][row] = 0.0 }
+  }
+
+  Undivided { heights, inverse }
+}
+
+// The cofactor of the adjusted difference between two marks.
+pub fn Undivided.cofactor(self, a: Size, b: Size) -> F64 {
+  @inverse[a][a] + @inverse[b][b] - 2.0 * @inverse[a][b]
+}
+
+// Gauss-Jordan elimination in place. A positive definite matrix needs no pivoting.
+fn inverted(take matrix: List<List<F64>>) -> List<List<F64>> {
+  for pivot in 0..matrix.size {
+    scale = replace(edit matrix[pivot][pivot], 1.0)
+    for edit entry in matrix[pivot] { entry /= scale }
+    for row in 0..matrix.size {
+      if row == pivot { continue }
+      factor = replace(edit matrix[row][pivot], 0.0)
+      for column in 0..matrix.size { matrix[row][column] -= factor * matrix[pivot][column] }
+    }
+  }
+
+  matrix
+}
