@@ -1,4 +1,5 @@
 // Networks for the tests of several modules.
+import ./division { Home, Proposal }
 import ./network { Mark, Network, Observation }
 
 // With so few marks, generated observations often repeat and form loops.
@@ -46,3 +47,19 @@ pub fn Survey.network(self) -> Network {
 }
 
 pub fn is_close(a: F64, b: F64) -> Bool { (a - b).abs() <= 1e-9 }
+
+const block_count = 3
+type SampleBlock = Int where 0 <= it < block_count
+
+// A block for each mark, or none to make it a junction. Marks that are left out go in runs of
+// three.
+pub data Layout { blocks: List<SampleBlock?> }
+
+pub fn Layout.proposal(self) -> Proposal {
+  homes = List.filled_by(mark_count, mark => {
+    if mark >= @blocks.size { return Home.block(mark / 3) }
+    if @blocks[mark] is some(block) { Home.block(block) } else { Home.junctions }
+  })
+
+  Proposal { block_names: List.filled_by(block_count, block => "B{block}"), homes }
+}

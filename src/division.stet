@@ -1,0 +1,154 @@
+// Divides a network's marks and observations among blocks and the junction system.
+import ./network { Network, Observation }
+
+// Where a mark or an observation belongs. A block is known by its position in the list of names.
+pub type Home = block(Size) | junctions
+
+// The home that the surveyor or the grid proposes for each mark.
+pub data Proposal { block_names: List<Text>, homes: List<Home> }
+
+// The positions of the marks, or of the observations, that each home has.
+pub data Groups { by_block: List<List<Size>>, junctions: List<Size> }
+
+pub data Division {
+  block_names: List<Text>,
+  homes: List<Home>,
+  marks: Groups,
+  observations: Groups,
+}
+
+pub fn one_block(network: Network) -> Proposal {
+  Proposal { block_names: ["all"], homes: List.filled(network.marks.size, Home.block(0)) }
+}
+
+// Whether `groups` lists `item` once under `home`, and nowhere else.
+spec fn is_only_in(groups: Groups, item: Int, home: Home) -> Bool {
+  groups.junctions.count(each => each == item) == (if home is :junctions { 1 } else { 0 })
+    and (if home is :block(block) { block < groups.by_block.size })
+    and every block, members in groups.by_block {
+      members.count(each => each == item) == if home is :block(b) and b == block { 1 } else { 0 }
+    }
+}
+
+// Follows the proposal, but makes a junction of each benchmark, and of one end of each observation
+// that would cross between blocks.
+pub fn divide(network: Network, proposal: Proposal) -> Division {
+  require proposal.homes.size == network.marks.size
+  require proposal.homes.all(home => home is not :block(block) or block < proposal.block_names.size)
+
+  // Every mark is interior to exactly one block, or is a junction.
+  claim result.homes.size == network.marks.size
+  claim every mark, home in result.homes { is_only_in(result.marks, mark, home) }
+
+  // No observation joins the interiors of two blocks.
+  claim every each in network.observations {
+    not are_different_blocks(result.homes[each.from], result.homes[each.to])
+  }
+
+  // Each observation counts once: in the block whose interior it touches, if there is one.
+  claim every index, each in network.observations {
+    (from, to) = (result.homes[each.from], result.homes[each.to])
+    is_only_in(result.observations, index, if from is :block(_) { from } else { to })
+  }
+
+  // A benchmark is never interior, so it's never eliminated.
+  claim every index, mark in network.marks {
+    if mark.fixed_height is not none { result.homes[index] is :junctions }
+  }
+
+  homes = settled_homes(network, proposal.homes)
+  observation_homes = network.observations.map(each => {
+    if homes[each.from] is :junctions { homes[each.to] } else { homes[each.from] }
+  })
+
+  Division {
+    block_names: proposal.block_names,
+    marks: grouped(homes, proposal.block_names.size),
+    observations: grouped(observation_homes, proposal.block_names.size),
+    homes,
+  }
+}
+
+spec fn are_different_blocks(a: Home, b: Home) -> Bool {
+  a is :block(first) and b is :block(second) and first != second
+}
+
+fn settled_homes(network: Network, proposed: [Home]) -> List<Home> {
+  require proposed.size == network.marks.size
+
+  claim result.size == proposed.size
+  claim every mark, home in result { home is :junctions or home == proposed[mark] }
+  claim every index, mark in network.marks {
+    if mark.is_benchmark() { result[index] is :junctions }
+  }
+
+  claim every each in network.observations {
+    not are_different_blocks(result[each.from], result[each.to])
+  }
+
+  var homes = List.filled_by(proposed.size, mark => {
+    if network.marks[mark].is_benchmark() { Home.junctions } else { proposed[mark] }
+  })
+
+  crossings = crossing_counts(network, homes)
+  for at, each in network.observations {
+    invariant homes.size == proposed.size
+    invariant every mark, home in homes { home is :junctions or home == proposed[mark] }
+    invariant every index, mark in network.marks {
+      if mark.is_benchmark() { homes[index] is :junctions }
+    }
+
+    invariant every done in network.observations[..at] {
+      not are_different_blocks(homes[done.from], homes[done.to])
+    }
+
+    (from, to) = crossed_blocks(homes, each) else continue
+
+    // The end with more crossings settles more of them. A tie goes by block, so that a border's
+    // junctions are all on one side of it.
+    is_from_better = (crossings[each.from], from) > (crossings[each.to], to)
+    homes[if is_from_better { each.from } else { each.to }] = :junctions
+  }
+
+  homes
+}
+
+// Returns the blocks at the observation's ends, if it crosses from one's interior to another's.
+fn crossed_blocks(homes: [Home], observation: Observation) -> (Size, Size)? {
+  :block(from) = homes[observation.from] else return none
+  :block(to) = homes[observation.to] else return none
+  if from == to { none } else { (from, to) }
+}
+
+fn crossing_counts(network: Network, homes: [Home]) -> List<Int> {
+  var counts = List.filled(homes.size, 0)
+  for each in network.observations {
+    if crossed_blocks(homes, each) is not none {
+      counts[each.from] += 1
+      counts[each.to] += 1
+    }
+  }
+
+  counts
+}
+
+fn grouped(homes: [Home], block_count: Size) -> Groups {
+  claim every item, home in homes { is_only_in(result, item, home) }
+
+  var groups = Groups { by_block: List.filled(block_count, List<Size>()), junctions: [] }
+  for item, home in homes {
+    invariant groups.by_block.size == block_count
+    invariant every done in 0..item { is_only_in(groups, done, homes[done]) }
+    invariant every each in groups.junctions { each < item }
+    invariant every members in groups.by_block {
+      every each in members { each < item }
+    }
+
+    match home {
+      :block(block) => groups.by_block[block].push(item)
+      :junctions => groups.junctions.push(item)
+    }
+  }
+
+  groups
+}
