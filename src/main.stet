@@ -2,6 +2,8 @@
 import cli
 import io
 import system
+import ./adjustment
+import ./division
 import ./input { InvalidInput }
 import ./reach
 
@@ -39,7 +41,12 @@ fn run(options: Options) {
     fail Failure { cause: :refused, messages }
   }
 
-  text = "{network.marks.size} marks, {network.observations.size} observations\n"
+  adjusted = adjustment.adjust(network, division.divide(network, division.one_block(network)))
+  var text = ""
+  for at, mark in network.marks {
+    text.add("{mark.name} {adjusted.heights[at].value.to_fixed(5)}\n")
+  }
+
   io.write_stdout(text) catch e {
     fail Failure { cause: :output_lost, messages: ["the report is incomplete: {e.unquoted()}"] }
   }

@@ -12,10 +12,18 @@ fn with_tool(scene: fn()) {
   )
 }
 
-test "a network is read" with scenarios {
+test "a loop's misclosure is shared out by length" with scenarios {
   with_tool(() => {
-    expect run_command("loop.csv fixed.csv")
-      == CommandResult { stdout: "3 marks, 3 observations\n" }
+    expect run_command("loop.csv fixed.csv") == CommandResult {
+      stdout: "A 100.00000\nB 101.00100\nC 103.00300\n",
+      stderr: """
+        block all: reducing
+        block all: added to the junction system (1 of 1)
+        junction system: solving for 0 of the heights
+        block all: heights recovered
+
+        """,
+    }
   })
 }
 

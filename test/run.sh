@@ -21,7 +21,7 @@ expect_text() {
 printf 'from,to,difference,length\nA,B,1.000,1\nB,C,2.000,2\nC,A,-3.006,3\n' > loop.csv
 printf 'mark,height\nA,100\n' > fixed.csv
 expect_exit 0 "$PROGRAM" loop.csv fixed.csv
-expect_text out '3 marks'
+expect_text out 103.00300
 
 expect_exit 2 "$PROGRAM" missing fixed.csv
 expect_text err 'no such file or folder'

@@ -1,0 +1,95 @@
+import sim { always }
+import ./division { Home, Proposal, divide }
+import ./model
+import ./samples { Layout, Survey, is_close, network_of, observe }
+
+fn expect_undivided(network: Network, adjustment: Adjustment) {
+  expected = model.undivided(network)
+  expect adjustment.heights.size == network.marks.size
+  for mark, height in adjustment.heights {
+    expect is_close(height.value, expected.heights[mark])
+    expect is_close(height.cofactor, expected.inverse[mark][mark])
+    if network.marks[mark].fixed_height is some(fixed) {
+      expect height == Estimate { value: fixed, cofactor: 0.0 }
+    }
+  }
+
+  expect adjustment.differences.size == network.observations.size
+  for index, each in network.observations {
+    difference = adjustment.differences[index]
+    expect is_close(difference.value, expected.heights[each.to] - expected.heights[each.from])
+    expect is_close(difference.cofactor, expected.cofactor(each.from, each.to))
+  }
+}
+
+test "any division gives the undivided solution" (survey: Survey, layout: Layout) {
+  network = survey.network()
+  expect_undivided(network, adjust(network, divide(network, layout.proposal())))
+}
+
+test "every order of finishing gives the undivided solution" (survey: Survey, layout: Layout) {
+  network = survey.network()
+  division = divide(network, layout.proposal())
+  reductions = blocks_of(division).map(block => reduce_block(network, division, block))
+  for order in [[0, 1, 2], [0, 2, 1], [1, 0, 2], [1, 2, 0], [2, 0, 1], [2, 1, 0]] {
+    with Junctions = junctions.System.new() {
+      for block in order {
+        _ = junctions.add_block(block, reductions[block].remaining())
+      }
+
+      expect_undivided(network, complete(network, division, reductions))
+    }
+  }
+}
+
+// Three blocks of two marks each, which all add to the same pairs of the junctions M0, M1 and M2.
+fn contested() -> (Network, Division) {
+  var observations: List<Observation> = [observe(0, 1, 1.0)]
+  var homes = List.filled(3, Home.junctions)
+  for block in 0..3 {
+    (a, b, scale) = (3 + 2 * block, 4 + 2 * block, F64(block + 1))
+    observations.extend([
+      observe(0, a, 0.3 * scale, scale),
+      observe(a, b, 0.1, 0.7),
+      observe(1 + block % 2, a, -0.7, 1.0 / scale),
+      observe(b, 2 - block % 2, 1.1, 3.0),
+    ])
+    homes.extend([:block(block), :block(block)])
+  }
+
+  network = network_of(9, [(0, 50.0)], observations)
+  division = divide(network, Proposal { block_names: ["a", "b", "c"], homes })
+  (network, division)
+}
+
+// Whether the junction system is, to the last bit, the sum of the blocks that it calls finished.
+fn holds_whole_blocks(contributions: [List<Equation>]) -> Bool {
+  var expected = Map<(Int, Int), (F64, F64)>()
+  for block in Junctions.finished_blocks() {
+    for Equation { from, to, weight, moment } in contributions[block] {
+      (pair, sign) = if from < to { ((from, to), 1.0) } else { ((to, from), -1.0) }
+      (weights, moments) = expected.get(pair) else (0.0, 0.0)
+      expected[pair] = (weights + weight, moments + sign * moment)
+    }
+  }
+
+  Map.of(Junctions.equations(), each => ((each.from, each.to), (each.weight, each.moment)))
+    == expected
+}
+
+test "while blocks race, the junction system is always the sum of the finished ones" {
+  (network, division) = contested()
+  blocks = blocks_of(division)
+  contributions = blocks.map(block => reduce_block(network, division, block).remaining())
+  with Junctions = junctions.System.new() {
+    reductions = always(
+      () => holds_whole_blocks(contributions),
+      () => {
+        simulate(() => cores.map(blocks, block => contribute(network, division, block)))
+      },
+    )
+
+    expect Junctions.finished_blocks().sorted() == blocks
+    expect_undivided(network, complete(network, division, reductions))
+  }
+}
