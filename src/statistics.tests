@@ -1,0 +1,75 @@
+import ./division { divide, one_block }
+import ./samples { Layout, Survey, is_close, network_of, observe }
+
+fn assessed(network: Network, sigma: F64? = none) -> Assessment {
+  assess(network, adjustment.adjust(network, divide(network, one_block(network))), sigma)
+}
+
+fn repeated(differences: [F64]) -> Network {
+  network_of(2, [(0, 431.7)], differences.map(difference => observe(0, 1, difference)))
+}
+
+fn verdicts(assessment: Assessment) -> List<Verdict> {
+  assessment.residuals.map(residual => residual.verdict)
+}
+
+test "the tau limit agrees with a printed table of Student's t" {
+  (degrees, t) =
+    each((1, 636.619), (2, 31.599), (5, 6.869), (10, 4.587), (120, 3.373), (99_999, 3.291))
+  tau = t * (F64(degrees + 1) / (F64(degrees) + t * t)).sqrt()
+  expect tau_limit(degrees + 1) is some(limit) and (limit - tau).abs() < 0.0005
+}
+
+test "repeated measurements give the standard error of their mean" {
+  assessment = assessed(repeated([1.001, 1.003, 1.005]))
+  expect assessment.degrees_of_freedom == 2 and assessment.sigma_source == :estimated
+  expect is_close(assessment.sigma, 0.002)
+  expect assessment.standard_errors[0] == 0.0
+  expect is_close(assessment.standard_errors[1], 0.002 / 3.0.sqrt())
+
+  first = assessment.residuals[0]
+  expect is_close(first.value, 0.002) and is_close(first.redundancy, 2.0 / 3.0)
+  expect first.standardized is some(standardized) and is_close(standardized, 1.5.sqrt())
+}
+
+test "a blunder is flagged in a small network, though it inflates the estimated sigma" {
+  assessment = assessed(repeated([1.001, 1.000, 1.101, 1.002]))
+  expect verdicts(assessment) == [:passed, :passed, :outlier, :passed]
+}
+
+test "a given sigma scales the errors, and flags a residual of over 3.29 of its own" {
+  // Two measurements differ with a standard error of 2.828 mm, so the limit is 9.307 mm.
+  expect verdicts(assessed(repeated([1.0, 1.0093]), 0.002)) == [:passed, :passed]
+  assessment = assessed(repeated([1.0, 1.0094]), 0.002)
+  expect verdicts(assessment) == [:outlier, :outlier]
+  expect is_close(assessment.standard_errors[1], 0.002 / 2.0.sqrt())
+}
+
+test "a network that closes exactly has no outliers" {
+  assessment = assessed(repeated([0.1; 30]))
+  expect assessment.sigma == 0.0
+  expect assessment.residuals.all(each => each.standardized == 0.0 and each.verdict == :passed)
+}
+
+test "what can't be tested is called unchecked" {
+  lone = assessed(repeated([1.0]))
+  expect lone.sigma_source == :assumed and is_close(lone.standard_errors[1], 0.001)
+  expect verdicts(lone) == [:unchecked]
+  expect verdicts(assessed(repeated([1.0, 1.5]))) == [:unchecked, :unchecked]
+
+  with_spur = network_of(3, [(0, 5.0)], [observe(0, 1), observe(0, 1), observe(1, 2, 7.0, 0.3)])
+  expect verdicts(assessed(with_spur, 0.001)) == [:passed, :passed, :unchecked]
+}
+
+test "a line between benchmarks is tested against their heights" {
+  assessment = assessed(network_of(2, [(0, 5.0), (1, 6.0)], [observe(0, 1, 1.01)]), 0.001)
+  expect assessment.degrees_of_freedom == 1 and verdicts(assessment) == [:outlier]
+  expect is_close(assessment.residuals[0].value, -0.01)
+}
+
+test "the redundancies add up to the degrees of freedom" (survey: Survey, layout: Layout) {
+  network = survey.network()
+  assessment = assess(network, adjustment.adjust(network, divide(network, layout.proposal())), none)
+  total = assessment.residuals.sum(residual => residual.redundancy)
+  expect is_close(total, F64(assessment.degrees_of_freedom))
+}
