@@ -6,14 +6,21 @@ import ./adjustment
 import ./division
 import ./input { InvalidInput }
 import ./reach
+import ./report { Report }
+import ./statistics
 
 // Adjusts a leveling network by Helmert blocking.
 data Options {
   observations: cli.File,  // CSV of from, to, difference (m), and length (km) or weight
   benchmarks: cli.File,    // CSV of mark and height (m)
+  sigma: Sigma?,           // standard error of 1 km or of weight 1, in mm (default: estimate it)
 }
 
-Options is cli.Cli { observations as "OBSERVATIONS", benchmarks as "BENCHMARKS" }
+type Sigma = F64 where 1e-12 <= it <= 1e12, "has to be from 1e-12 to 1e12"
+
+Options is cli.Cli {
+  observations as "OBSERVATIONS", benchmarks as "BENCHMARKS", sigma as "--sigma MM"
+}
 
 table Cause   | exit_code: u8 {
   refused     | 1
@@ -41,12 +48,12 @@ fn run(options: Options) {
     fail Failure { cause: :refused, messages }
   }
 
-  adjusted = adjustment.adjust(network, division.divide(network, division.one_block(network)))
-  var text = ""
-  for at, mark in network.marks {
-    text.add("{mark.name} {adjusted.heights[at].value.to_fixed(5)}\n")
-  }
-
+  divided = division.divide(network, division.one_block(network))
+  adjusted = adjustment.adjust(network, divided)
+  assessment = statistics.assess(network, adjusted, options.sigma.map(sigma => sigma / 1000.0))
+  observed = Set.of(network.marks.map(mark => mark.name))
+  unobserved = benchmarks.keys().filter(name => not observed.has(name))
+  text = Report { network, division: divided, adjustment: adjusted, assessment, unobserved }.text()
   io.write_stdout(text) catch e {
     fail Failure { cause: :output_lost, messages: ["the report is incomplete: {e.unquoted()}"] }
   }

@@ -15,7 +15,33 @@ fn with_tool(scene: fn()) {
 test "a loop's misclosure is shared out by length" with scenarios {
   with_tool(() => {
     expect run_command("loop.csv fixed.csv") == CommandResult {
-      stdout: "A 100.00000\nB 101.00100\nC 103.00300\n",
+      stdout: """
+        Summary
+        marks                 3
+        benchmarks            1
+        other junctions       0
+        observations          3
+        degrees of freedom    1
+        sigma of unit weight  2.45 mm, estimated from the residuals
+        outliers              not tested, which takes --sigma or 2 degrees of freedom
+
+        Blocks
+        block  interior marks  observations  outliers
+        all                 2             3         0
+
+        Heights
+        mark  height (m)  std error (mm)  role
+        A      100.00000            0.00  benchmark
+        B      101.00100            2.24  block all
+        C      103.00300            3.00  block all
+
+        Residuals
+        line  from  to  observed (m)  residual (mm)  redundancy  standardized  test
+           2  A     B        1.00000           1.00       0.167             -  unchecked
+           3  B     C        2.00000           2.00       0.333             -  unchecked
+           4  C     A       -3.00600           3.00       0.500             -  unchecked
+
+        """,
       stderr: """
         block all: reducing
         block all: added to the junction system (1 of 1)
@@ -24,6 +50,31 @@ test "a loop's misclosure is shared out by length" with scenarios {
 
         """,
     }
+  })
+}
+
+test "--sigma scales the errors, and the loop is tested against it" with scenarios {
+  with_tool(() => {
+    strict = run_command("loop.csv fixed.csv --sigma 0.5")
+    expect strict.exit_code == 0
+    expect strict.stdout.contains("0.50 mm, as given (the residuals say 2.45 mm)\n")
+    expect strict.stdout.contains("3 standardized beyond 3.29, the worst on line 2\n")
+    expect strict.stdout.contains("C      103.00300            0.61  block all\n")
+    expect strict.stdout.contains("3.00       0.500          4.90  OUTLIER\n")
+
+    lenient = run_command("loop.csv fixed.csv --sigma 1").stdout
+    expect lenient.contains("0 standardized beyond 3.29\n") and lenient.contains("2.45  ok\n")
+    expect run_command("loop.csv fixed.csv --sigma 0").exit_code == 2
+  })
+}
+
+test "the summary says when sigma is assumed, and names an unused benchmark" with scenarios {
+  with_tool(() => {
+    write_file("spur.csv", "from,to,difference,weight\nA,B,1,4\n")
+    write_file("fixed.csv", "mark,height\nA,100\nb,101\n")
+    report = run_command("spur.csv fixed.csv").stdout
+    expect report.contains("1.00 mm, assumed, since no observation is redundant\n")
+    expect report.contains("listed but not observed  b\n")
   })
 }
 

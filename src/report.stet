@@ -1,0 +1,141 @@
+// The report that the surveyor reads.
+import unicode { format_table }
+import ./adjustment { Adjustment }
+import ./division { Division }
+import ./network { Network }
+import ./statistics { Assessment }
+
+pub data Report {
+  network: Network,
+  division: Division,
+  adjustment: Adjustment,
+  assessment: Assessment,
+  unobserved: List<Text>,  // Marks that the other files list, and no observation names.
+}
+
+pub fn Report.text(self) -> Text {
+  sections: List<Text> = [
+    "Summary\n{@summary()}",
+    "Blocks\n{@blocks()}",
+    "Heights\n{@heights()}",
+    "Residuals\n{@residuals()}",
+  ]
+
+  sections.join("\n")
+}
+
+fn Report.summary(self) -> Text {
+  benchmarks = @network.marks.count(mark => mark.is_benchmark())
+  var rows: List<List<Text>> = [
+    ["marks", "{@network.marks.size}"],
+    ["benchmarks", "{benchmarks}"],
+    ["other junctions", "{@division.marks.junctions.size - benchmarks}"],
+    ["observations", "{@network.observations.size}"],
+    ["degrees of freedom", "{@assessment.degrees_of_freedom}"],
+    ["sigma of unit weight", @sigma()],
+    ["outliers", @outliers()],
+  ]
+
+  if not @unobserved.is_empty() {
+    rows.push(["listed but not observed", @unobserved.join(", ")])
+  }
+
+  format_table(rows, [])
+}
+
+fn Report.sigma(self) -> Text {
+  used = "{millimeters(@assessment.sigma)} mm"
+  match (@assessment.sigma_source, @assessment.estimated_sigma) {
+    (:given, some(estimate)) => "{used}, as given (the residuals say {millimeters(estimate)} mm)"
+    (:given, none) => "{used}, as given"
+    (:estimated, _) => "{used}, estimated from the residuals"
+    (:assumed, _) => "{used}, assumed, since no observation is redundant"
+  }
+}
+
+// A blunder also enlarges the residuals around it, so this says which one to look at first.
+fn Report.outliers(self) -> Text {
+  residuals = @assessment.residuals
+  limit =
+    @assessment.outlier_limit else return "not tested, which takes --sigma or 2 degrees of freedom"
+  count = residuals.count(residual => residual.verdict is :outlier)
+  found = "{count} standardized beyond {fixed(limit, 2)}"
+  if count > 0
+      and residuals.find_max_by(each => rounded(each.standardized else 0.0, 2).abs())
+        is some(worst) {
+    return "{found}, the worst on line {@network.observations[worst].line}"
+  }
+
+  found
+}
+
+fn Report.blocks(self) -> Text {
+  var rows: List<List<Text>> = [["block", "interior marks", "observations", "outliers"]]
+  for block, name in @division.block_names {
+    observations = @division.observations.by_block[block]
+    rows.push([
+      name,
+      "{@division.marks.by_block[block].size}",
+      "{observations.size}",
+      "{observations.count(index => @assessment.residuals[index].verdict is :outlier)}",
+    ])
+  }
+
+  format_table(rows, [:left, :right, :right, :right])
+}
+
+fn Report.heights(self) -> Text {
+  var rows: List<List<Text>> = [["mark", "height (m)", "std error (mm)", "role"]]
+  for at, mark in @network.marks {
+    role: Text = match @division.homes[at] {
+      :block(block) => "block {@division.block_names[block]}"
+      :junctions => if mark.is_benchmark() { "benchmark" } else { "junction" }
+    }
+
+    height = fixed(@adjustment.heights[at].value, 5)
+    rows.push([mark.name, height, millimeters(@assessment.standard_errors[at]), role])
+  }
+
+  format_table(rows, [:left, :right, :right, :left])
+}
+
+fn Report.residuals(self) -> Text {
+  var rows: List<List<Text>> = [
+    ["line", "from", "to", "observed (m)", "residual (mm)", "redundancy", "standardized", "test"],
+  ]
+
+  for at, observation in @network.observations {
+    residual = @assessment.residuals[at]
+    rows.push([
+      "{observation.line}",
+      @network.marks[observation.from].name,
+      @network.marks[observation.to].name,
+      fixed(observation.difference, 5),
+      millimeters(residual.value),
+      fixed(residual.redundancy, 3),
+      if residual.standardized is some(standardized) { fixed(standardized, 2) } else { "-" },
+      match residual.verdict {
+        :passed => "ok"
+        :outlier => "OUTLIER"
+        :unchecked => "unchecked"
+      },
+    ])
+  }
+
+  format_table(rows, [:right, :left, :left, :right, :right, :right, :right, :left])
+}
+
+fn millimeters(meters: F64) -> Text { fixed(meters * 1000.0, 2) }
+
+fn fixed(value: F64, places: Int) -> Text { rounded(value, places).to_fixed(places) }
+
+// Means of readings often fall exactly halfway between two printed values. The first rounding keeps
+// the last bits, which vary with the order that blocks finish in, from deciding which is printed.
+fn rounded(value: F64, places: Int) -> F64 { value.round_to(places + 4).round_to(places) }
+
+test fixed {
+  101.000005 - 1e-13, 5 => "101.00001"
+  101.000005 + 1e-13, 5 => "101.00001"
+  -1e-13, 3             => "0.000"
+  -2.346, 2             => "-2.35"
+}
