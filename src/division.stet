@@ -21,6 +21,21 @@ pub fn one_block(network: Network) -> Proposal {
   Proposal { block_names: ["all"], homes: List.filled(network.marks.size, Home.block(0)) }
 }
 
+// `blocks` has the name of each mark's block, and any mark without one is proposed as a junction.
+// The blocks keep their order there, less any that has no mark of the network.
+pub fn named_blocks(network: Network, blocks: Map<Text, Text?>) -> Proposal {
+  positions = Map.of_pairs(List.filled_by(network.marks.size, at => (network.marks[at].name, at)))
+  var numbers = Map<Text, Size>(), homes = List.filled(network.marks.size, Home.junctions)
+  for mark, block in blocks {
+    if positions.get(mark) is some(at) and block is some(name) {
+      next = numbers.size
+      homes[at] = :block(numbers.get_or_insert(name, next))
+    }
+  }
+
+  Proposal { block_names: numbers.keys(), homes }
+}
+
 // Whether `groups` lists `item` once under `home`, and nowhere else.
 spec fn is_only_in(groups: Groups, item: Int, home: Home) -> Bool {
   groups.junctions.count(each => each == item) == (if home is :junctions { 1 } else { 0 })

@@ -20,6 +20,19 @@ pub fn read_benchmarks(text: Str) -> Map<Text, F64> {
   heights
 }
 
+// Reads the columns mark and block. A mark has no block, and so is a junction, if its cell is blank
+// or it's listed in two different blocks.
+pub fn read_blocks(text: Str) -> Map<Text, Text?> {
+  var blocks = Map<Text, Text?>()
+  each_row(text, ["mark", "block"], row => {
+    block: Text? = if cell(row, "block").is_empty() { none } else { cell(row, "block") }
+    edit listed = blocks.get_or_insert(mark_name(row, "mark"), block)
+    if listed != block { listed = none }
+  })
+
+  blocks
+}
+
 // Reads the columns from, to, difference, and length or weight. The network's marks are those that
 // the observations name, in the order of their first mention.
 pub fn read_network(text: Str, benchmarks: Map<Text, F64>) -> Network {

@@ -50,3 +50,8 @@ test benchmarks_outcome {
   "mark,height\nA,"         => "2: height isn't a number"
   "mark,height\nA,1\n A ,2" => "3: A is listed twice"
 }
+
+test "a mark with no block, or with two, is a junction" {
+  blocks = read_blocks("mark,block\nA,x\nB,\nC,x\nC,y\nC,x\nD,y\nD,y\nB,x\n")
+  expect blocks.map((mark, block) => "{mark}:{block else "-"}") == ["A:x", "B:-", "C:-", "D:y"]
+}

@@ -3,8 +3,9 @@ import cli
 import io
 import system
 import ./adjustment
-import ./division
+import ./division { Proposal }
 import ./input { InvalidInput }
+import ./network { Network }
 import ./reach
 import ./report { Report }
 import ./statistics
@@ -13,13 +14,17 @@ import ./statistics
 data Options {
   observations: cli.File,  // CSV of from, to, difference (m), and length (km) or weight
   benchmarks: cli.File,    // CSV of mark and height (m)
+  blocks: cli.File?,       // CSV of mark and block, to divide the marks by
   sigma: Sigma?,           // standard error of 1 km or of weight 1, in mm (default: estimate it)
 }
 
 type Sigma = F64 where 1e-12 <= it <= 1e12, "has to be from 1e-12 to 1e12"
 
 Options is cli.Cli {
-  observations as "OBSERVATIONS", benchmarks as "BENCHMARKS", sigma as "--sigma MM"
+  observations as "OBSERVATIONS",
+  benchmarks as "BENCHMARKS",
+  blocks as "--blocks FILE",
+  sigma as "--sigma MM"
 }
 
 table Cause   | exit_code: u8 {
@@ -40,6 +45,29 @@ fn read_file<T: Owned>(file: cli.File, parse: fn(Str) -> T fails InvalidInput) -
   }
 }
 
+// Returns the division that the options ask for, and the marks that its file lists.
+fn propose(options: Options, network: Network) -> (Proposal, List<Text>) {
+  if options.blocks is some(file) {
+    blocks = read_file(file, input.read_blocks)
+    check_listed(file, network, blocks)
+    return (division.named_blocks(network, blocks), blocks.keys())
+  }
+
+  (division.one_block(network), [])
+}
+
+// A mark that's missing from the list is most likely a misspelling in the observations.
+fn check_listed<T>(file: cli.File, network: Network, listed: Map<Text, T>) {
+  missing = network.marks.filter(mark => not mark.is_benchmark() and not listed.has(mark.name))
+  if not missing.is_empty() {
+    names = missing.map(mark => mark.name).join(", ")
+    fail Failure {
+      cause: :refused,
+      messages: ["{file.text()}: these marks aren't listed: {names}"],
+    }
+  }
+}
+
 fn run(options: Options) {
   benchmarks = read_file(options.benchmarks, input.read_benchmarks)
   network = read_file(options.observations, text => input.read_network(text, benchmarks))
@@ -48,11 +76,12 @@ fn run(options: Options) {
     fail Failure { cause: :refused, messages }
   }
 
-  divided = division.divide(network, division.one_block(network))
+  (proposal, listed) = propose(options, network)
+  divided = division.divide(network, proposal)
   adjusted = adjustment.adjust(network, divided)
   assessment = statistics.assess(network, adjusted, options.sigma.map(sigma => sigma / 1000.0))
   observed = Set.of(network.marks.map(mark => mark.name))
-  unobserved = benchmarks.keys().filter(name => not observed.has(name))
+  unobserved = Set.of(benchmarks.keys() + listed).difference(observed).keys()
   text = Report { network, division: divided, adjustment: adjusted, assessment, unobserved }.text()
   io.write_stdout(text) catch e {
     fail Failure { cause: :output_lost, messages: ["the report is incomplete: {e.unquoted()}"] }

@@ -124,3 +124,61 @@ test "a refusal names all of a large part" with scenarios {
     }
   })
 }
+
+const town_observations: Str = embed "../examples/observations.csv"
+const town_benchmarks: Str = embed "../examples/benchmarks.csv"
+const town_blocks: Str = embed "../examples/blocks.csv"
+
+fn write_town() {
+  write_file("town.csv", town_observations)
+  write_file("fixed.csv", town_benchmarks)
+  write_file("blocks.csv", town_blocks)
+}
+
+// The lines of one of the report's sections, each with its words one space apart.
+fn section(report: Str, title: Str) -> List<Text> {
+  (_, some(rest)) = report.cut_text("{title}\n") else panic("the report has that section")
+  rest.cut_text("\n\n").0.lines().map(line => line.words().list().join(" "))
+}
+
+// All of a report that the division mustn't change.
+fn results(report: Str) -> List<Text> {
+  heights = section(report, "Heights").map(line => line.words().list().first_items(3).join(" "))
+  heights + section(report, "Residuals")
+}
+
+test "the surveyor's blocks give the undivided results, and each one's progress" with scenarios {
+  with_tool(() => {
+    write_town()
+    divided = run_command("town.csv fixed.csv --blocks blocks.csv")
+    expect divided.exit_code == 0
+    expect results(divided.stdout) == results(run_command("town.csv fixed.csv").stdout)
+    expect section(divided.stdout, "Blocks")[1..] == ["west 3 7 0", "east 2 6 1"]
+    expect section(divided.stdout, "Heights").count(line => line.ends_with(" junction")) == 2
+
+    (reducing, some(recovering)) = divided.stderr.cut_text("junction system: solving")
+      else panic("the junction system is solved")
+    for block in ["west", "east"] {
+      expect reducing.contains("block {block}: reducing\n")
+      expect reducing.contains("block {block}: added to the junction system")
+      expect recovering.contains("block {block}: heights recovered\n")
+    }
+  })
+}
+
+test "a division has to list every mark but the benchmarks, and may list more" with scenarios {
+  with_tool(() => {
+    write_file("blocks.csv", "mark,block\nb,x\n")
+    expect run_command("loop.csv fixed.csv --blocks blocks.csv") == CommandResult {
+      exit_code: 1,
+      stderr: "helmert: blocks.csv: these marks aren't listed: B, C\n",
+    }
+
+    // Every mark is a junction here, so there's no block at all.
+    write_file("blocks.csv", "mark,block\nB,\nC,\nZ,x\n")
+    report = run_command("loop.csv fixed.csv --blocks blocks.csv").stdout
+    expect results(report) == results(run_command("loop.csv fixed.csv").stdout)
+    expect section(report, "Blocks").size == 1
+    expect section(report, "Summary").has("listed but not observed Z")
+  })
+}
