@@ -1,5 +1,6 @@
 // Reads the surveyor's CSV files. Columns are found by name, and any others are ignored.
 import csv
+import ./grid { Point }
 import ./network { Mark, Network, Observation }
 
 // These are far beyond any survey, and keep products of weights and heights from overflowing.
@@ -10,14 +11,7 @@ pub data InvalidInput { line: Size, message: Text }
 
 // Reads the columns mark and height.
 pub fn read_benchmarks(text: Str) -> Map<Text, F64> {
-  var heights = Map<Text, F64>()
-  each_row(text, ["mark", "height"], row => {
-    name = mark_name(row, "mark")
-    if heights.has(name) { fail invalid(row, "{name} is listed twice") }
-    heights[name] = number(row, "height")
-  })
-
-  heights
+  read_by_mark(text, ["mark", "height"], row => number(row, "height"))
 }
 
 // Reads the columns mark and block. A mark has no block, and so is a junction, if its cell is blank
@@ -31,6 +25,11 @@ pub fn read_blocks(text: Str) -> Map<Text, Text?> {
   })
 
   blocks
+}
+
+// Reads the columns mark, x and y.
+pub fn read_points(text: Str) -> Map<Text, Point> {
+  read_by_mark(text, ["mark", "x", "y"], row => Point { x: number(row, "x"), y: number(row, "y") })
 }
 
 // Reads the columns from, to, difference, and length or weight. The network's marks are those that
@@ -64,6 +63,21 @@ fn weight(row: csv.Reader) -> F64 {
   has_weight = not cell(row, "weight").is_empty()
   if has_length == has_weight { fail invalid(row, "give a length or a weight, and not both") }
   if has_length { 1.0 / positive_number(row, "length") } else { positive_number(row, "weight") }
+}
+
+fn read_by_mark<T: Owned>(
+  text: Str,
+  columns: [Str],
+  value_of: fn(csv.Reader) -> T fails InvalidInput,
+) -> Map<Text, T> {
+  var values = Map<Text, T>()
+  each_row(text, columns, row => {
+    name = mark_name(row, "mark")
+    if values.has(name) { fail invalid(row, "{name} is listed twice") }
+    values[name] = value_of(row)
+  })
+
+  values
 }
 
 fn each_row(text: Str, columns: [Str], handle: fn(csv.Reader) fails InvalidInput) {

@@ -4,6 +4,7 @@ import io
 import system
 import ./adjustment
 import ./division { Proposal }
+import ./grid
 import ./input { InvalidInput }
 import ./network { Network }
 import ./reach
@@ -15,8 +16,12 @@ data Options {
   observations: cli.File,  // CSV of from, to, difference (m), and length (km) or weight
   benchmarks: cli.File,    // CSV of mark and height (m)
   blocks: cli.File?,       // CSV of mark and block, to divide the marks by
+  grid: cli.File?,         // CSV of mark, x and y, to divide the marks along a grid
+  cells: grid.Cells?,      // rows and columns of the grid (default: by the number of marks)
   sigma: Sigma?,           // standard error of 1 km or of weight 1, in mm (default: estimate it)
 }
+  where blocks is none or grid is none, "give --blocks or --grid, and not both",
+    cells is none or grid is not none, "--cells needs --grid"
 
 type Sigma = F64 where 1e-12 <= it <= 1e12, "has to be from 1e-12 to 1e12"
 
@@ -24,6 +29,8 @@ Options is cli.Cli {
   observations as "OBSERVATIONS",
   benchmarks as "BENCHMARKS",
   blocks as "--blocks FILE",
+  grid as "--grid FILE",
+  cells as "--cells N",
   sigma as "--sigma MM"
 }
 
@@ -51,6 +58,15 @@ fn propose(options: Options, network: Network) -> (Proposal, List<Text>) {
     blocks = read_file(file, input.read_blocks)
     check_listed(file, network, blocks)
     return (division.named_blocks(network, blocks), blocks.keys())
+  }
+
+  if options.grid is some(file) {
+    points = read_file(file, input.read_points)
+    check_listed(file, network, points)
+    return (
+      division.named_blocks(network, grid.blocks(network, points, options.cells)),
+      points.keys(),
+    )
   }
 
   (division.one_block(network), [])

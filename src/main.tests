@@ -128,11 +128,13 @@ test "a refusal names all of a large part" with scenarios {
 const town_observations: Str = embed "../examples/observations.csv"
 const town_benchmarks: Str = embed "../examples/benchmarks.csv"
 const town_blocks: Str = embed "../examples/blocks.csv"
+const town_coordinates: Str = embed "../examples/coordinates.csv"
 
 fn write_town() {
   write_file("town.csv", town_observations)
   write_file("fixed.csv", town_benchmarks)
   write_file("blocks.csv", town_blocks)
+  write_file("xy.csv", town_coordinates)
 }
 
 // The lines of one of the report's sections, each with its words one space apart.
@@ -180,5 +182,26 @@ test "a division has to list every mark but the benchmarks, and may list more" w
     expect results(report) == results(run_command("loop.csv fixed.csv").stdout)
     expect section(report, "Blocks").size == 1
     expect section(report, "Summary").has("listed but not observed Z")
+  })
+}
+
+test "a grid of any size gives the undivided results" with scenarios {
+  (option, blocks) = each(("", 1), ("--cells 2", 4), ("--cells 9223372036854775807", 7))
+  with_tool(() => {
+    write_town()
+    report = run_command("town.csv fixed.csv --grid xy.csv {option}").stdout
+    expect results(report) == results(run_command("town.csv fixed.csv").stdout)
+    expect section(report, "Blocks").size == 1 + blocks
+  })
+}
+
+test "a grid needs each mark's place, and options that make sense" with scenarios {
+  with_tool(() => {
+    write_file("xy.csv", "mark,x,y\nB,0,0\n")
+    expect run_command("loop.csv fixed.csv --grid xy.csv")
+      == CommandResult { exit_code: 1, stderr: "helmert: xy.csv: these marks aren't listed: C\n" }
+    for options in ["--cells 2", "--grid xy.csv --cells 0", "--grid xy.csv --blocks xy.csv"] {
+      expect run_command("loop.csv fixed.csv {options}").exit_code == 2
+    }
   })
 }
