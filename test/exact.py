@@ -1,0 +1,75 @@
+#!/usr/bin/env python3
+"""Compares the built program, $PROGRAM, with an undivided solution in exact fractions.
+
+The weights span all that the program accepts, where a solution in floats would be no reference.
+"""
+import os
+import random
+import subprocess
+from fractions import Fraction
+
+
+def solve(size, fixed, observations):
+    """Returns the heights, and the inverse of the normal matrix with zeros for the benchmarks."""
+    rows = [[Fraction(0)] * (2 * size + 1) for _ in range(size)]
+    for a, b, difference, weight in observations:
+        for mark, other, sign in [(a, b, -1), (b, a, 1)]:
+            if mark not in fixed:
+                rows[mark][mark] += weight
+                rows[mark][other] -= weight
+                rows[mark][-1] += sign * weight * difference
+    for mark in range(size):
+        if mark in fixed:
+            rows[mark][mark], rows[mark][-1] = Fraction(1), fixed[mark]
+        else:
+            rows[mark][size + mark] = Fraction(1)
+
+    for pivot in range(size):
+        rows[pivot] = [entry / rows[pivot][pivot] for entry in rows[pivot]]
+        for mark, row in enumerate(rows):
+            if mark != pivot:
+                rows[mark] = [entry - row[pivot] * above for entry, above in zip(row, rows[pivot])]
+    return [row[-1] for row in rows], [row[size:-1] for row in rows]
+
+
+def write_csv(path, header, rows):
+    with open(path, "w") as file:
+        file.write("\n".join([header] + rows))
+
+
+def expect_near(printed, exact, tolerance):
+    """Allows the tolerance, and the rounding to the printed places."""
+    rounding = 0.5001 * 10 ** -len(printed.split(".")[1])
+    assert abs(float(printed) - exact) <= rounding + tolerance, (seed, printed, float(exact))
+
+
+for seed in range(100):
+    rng = random.Random(seed)
+    size = rng.randint(2, 14)
+    fixed = {rng.randrange(size): Fraction(rng.randint(-400_000, 9_000_000), 1000) for _ in range(2)}
+    pairs = [(rng.randrange(mark), mark) for mark in range(1, size)]
+    pairs += [rng.sample(range(size), 2) for _ in range(rng.randint(0, 20))]
+    observations = [
+        (a, b, Fraction(rng.randint(-500_000, 500_000), 1000), Fraction(10) ** rng.randint(-12, 12))
+        for a, b in pairs
+    ]
+
+    write_csv("fixed.csv", "mark,height", [f"{mark},{float(h)}" for mark, h in fixed.items()])
+    write_csv("blocks.csv", "mark,block", [f"{mark},{rng.choice('aaabbc ')}" for mark in range(size)])
+    rows = [f"{a},{b},{float(difference)},{float(weight)}" for a, b, difference, weight in observations]
+    write_csv("lines.csv", "from,to,difference,weight", rows)
+    command = [os.environ["PROGRAM"], "lines.csv", "fixed.csv", "--blocks", "blocks.csv", "--sigma", "1"]
+    report = subprocess.run(command, capture_output=True, text=True, check=True).stdout
+    marks, residuals = (
+        [line.split() for line in section.splitlines()[2:]] for section in report.split("\n\n")[2:]
+    )
+
+    heights, inverse = solve(size, fixed, observations)
+    assert len(marks) == size and len(residuals) == len(observations)
+    for row in marks:
+        mark = int(row[0])
+        expect_near(row[1], heights[mark], 1e-6)
+        expect_near(row[2], inverse[mark][mark] ** 0.5, 1e-6)
+    for row, (a, b, difference, weight) in zip(residuals, observations):
+        expect_near(row[4], 1000 * (heights[b] - heights[a] - difference), 1e-3)
+        expect_near(row[5], 1 - weight * (inverse[a][a] + inverse[b][b] - 2 * inverse[a][b]), 1e-9)

@@ -1,0 +1,110 @@
+#!/usr/bin/env python3
+"""Adjusts large networks with the built program, $PROGRAM, on real threads.
+
+Each is adjusted undivided and along grids, and the reports have to agree. The heights are also put
+back into the normal equations, and compared with the true ones that the observations came from.
+"""
+import math
+import os
+import random
+import subprocess
+import sys
+import time
+
+SIGMA = 0.001
+
+
+def mesh(side, sections):
+    """Nodal marks on a square, each joined to the next by a line of so many sections."""
+    pairs = []
+    for a in range(0, side * sections, sections):
+        for b in range((side - 1) * sections):
+            pairs += [((a, b), (a, b + 1)), ((b, a), (b + 1, a))]
+    return pairs
+
+
+def hub(side):
+    """Every mark is leveled twice from the one in the middle."""
+    middle = (side // 2, side // 2)
+    return [(middle, (x, y)) for x in range(side) for y in range(side) if (x, y) != middle] * 2
+
+
+def name(point):
+    return f"P{point[0]}_{point[1]}"
+
+
+def write_csv(path, header, rows):
+    with open(path, "w") as file:
+        file.write("".join(",".join(map(str, row)) + "\n" for row in [header] + rows))
+
+
+def adjust(title, options):
+    """Returns the rows of the report's heights and of its residuals, and the progress log."""
+    start = time.monotonic()
+    command = [os.environ["PROGRAM"], "observations.csv", "benchmarks.csv"] + options
+    run = subprocess.run(command, capture_output=True, text=True, check=True)
+    print(f"{title} {' '.join(options)}: {time.monotonic() - start:.1f} s")
+    _, blocks, heights, residuals = (
+        [line.split() for line in section.splitlines()[2:]] for section in run.stdout.split("\n\n")
+    )
+    for step in ["reducing", "added to the junction system", "heights recovered"]:
+        logged = [line.split()[1] for line in run.stderr.splitlines() if step in line]
+        assert sorted(logged) == sorted(f"{block[0]}:" for block in blocks), step
+    return [row[:3] for row in heights], residuals
+
+
+def expect_same(rows, expected):
+    """About one number in a million is so near a rounding boundary that its last digit may differ."""
+    assert len(rows) == len(expected)
+    unequal = [(a, b) for pair in zip(rows, expected) for a, b in zip(*pair) if a != b]
+    assert len(unequal) <= 5, unequal[:10]
+    for a, b in unequal:
+        assert "." in a and abs(int(a.replace(".", "")) - int(b.replace(".", ""))) == 1, (a, b)
+
+
+def check(title, pairs):
+    rng = random.Random(1)
+    points = sorted({point for pair in pairs for point in pair})
+    truth = {name(point): round(rng.uniform(0, 4000), 5) for point in points}
+    fixed = {name(points[at]) for at in (0, len(points) // 3, -1)}
+    observations = []
+    for a, b in pairs:
+        length = round(rng.uniform(0.2, 3), 2)
+        error = rng.gauss(0, SIGMA * math.sqrt(length))
+        observations.append([name(a), name(b), truth[name(b)] - truth[name(a)] + error, length])
+
+    write_csv("benchmarks.csv", ["mark", "height"], [[mark, truth[mark]] for mark in sorted(fixed)])
+    write_csv("xy.csv", ["mark", "x", "y"], [[name(point), *point] for point in points])
+    write_csv("observations.csv", ["from", "to", "difference", "length"], observations)
+
+    title = f"{title} of {len(points)} marks and {len(pairs)} observations"
+    heights, residuals = adjust(title, [])
+    for options in [[], ["--cells", "30"]]:
+        divided_heights, divided_residuals = adjust(title, ["--grid", "xy.csv"] + options)
+        expect_same(divided_heights + divided_residuals, heights + residuals)
+
+    # Each height is the weighted mean of what its observations say, as nearly as it's printed.
+    height = {mark: float(value) for mark, value, _ in heights}
+    pull, weight = dict.fromkeys(height, 0.0), dict.fromkeys(height, 0.0)
+    for a, b, difference, length in observations:
+        for mark, sign in [(a, 1), (b, -1)]:
+            pull[mark] += sign * (height[b] - height[a] - difference) / length
+            weight[mark] += 1 / length
+    assert all(abs(pull[mark] / weight[mark]) <= 1.01e-5 for mark in truth if mark not in fixed)
+    assert all(abs(height[mark] - truth[mark]) <= 5.5 * float(mm) / 1000 for mark, _, mm in heights)
+    assert sum(row[-1] == "OUTLIER" for row in residuals) <= 0.005 * len(pairs)
+
+    # A blunder of a meter is flagged, and no residual is worse.
+    blunder = len(pairs) // 2
+    observations[blunder][2] += 1
+    write_csv("observations.csv", ["from", "to", "difference", "length"], observations)
+    _, residuals = adjust(title, ["--grid", "xy.csv"])
+    assert residuals[blunder][-1] == "OUTLIER"
+    assert abs(float(residuals[blunder][-2])) == max(abs(float(row[-2])) for row in residuals)
+
+
+# An argument multiplies each network's width, for timing larger ones by hand.
+scale = int(sys.argv[1]) if len(sys.argv) > 1 else 1
+check("a city", mesh(220 * scale, 1))
+check("a country", mesh(40 * scale, 30))
+check("a hub", hub(220 * scale))
