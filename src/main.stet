@@ -85,6 +85,11 @@ fn check_listed<T>(file: cli.File, network: Network, listed: Map<Text, T>) {
 }
 
 fn run(options: Options) {
+  // Nothing is adjusted until benchmarks are known to reach all of it.
+  claim before adjustment.adjust(adjusted, _) {
+    last reach.check(checked) returned _ and identical(checked, adjusted)
+  }
+
   benchmarks = read_file(options.benchmarks, input.read_benchmarks)
   network = read_file(options.observations, text => input.read_network(text, benchmarks))
   reach.check(network) catch e {
