@@ -68,6 +68,15 @@ test "--sigma scales the errors, and the loop is tested against it" with scenari
   })
 }
 
+test "the worst outlier is one that's flagged, though another rounds to the same" with scenarios {
+  with_tool(() => {
+    write_file("close.csv", "from,to,difference,length\nA,B,0.003288,1\nA,B,0.003292,1\n")
+    write_file("fixed.csv", "mark,height\nA,100\nB,100\n")
+    report = run_command("close.csv fixed.csv --sigma 1").stdout
+    expect report.contains("1 standardized beyond 3.29, the worst on line 3\n")
+  })
+}
+
 test "the summary says when sigma is assumed, and names an unused benchmark" with scenarios {
   with_tool(() => {
     write_file("spur.csv", "from,to,difference,weight\nA,B,1,4\n")

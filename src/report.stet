@@ -58,15 +58,13 @@ fn Report.outliers(self) -> Text {
   residuals = @assessment.residuals
   limit =
     @assessment.outlier_limit else return "not tested, which takes --sigma or 2 degrees of freedom"
-  count = residuals.count(residual => residual.verdict is :outlier)
-  found = "{count} standardized beyond {fixed(limit, 2)}"
-  if count > 0
-      and residuals.find_max_by(each => rounded(each.standardized else 0.0, 2).abs())
-        is some(worst) {
-    return "{found}, the worst on line {@network.observations[worst].line}"
-  }
+  flagged = List.filled_by(residuals.size, at => at).filter(at => residuals[at].verdict is :outlier)
+  found = "{flagged.size} standardized beyond {fixed(limit, 2)}"
+  worst = flagged.max_by(at => {
+    rounded(residuals[at].standardized else panic("an outlier was tested"), 2).abs()
+  }) else return found
 
-  found
+  "{found}, the worst on line {@network.observations[worst].line}"
 }
 
 fn Report.blocks(self) -> Text {
