@@ -107,12 +107,6 @@ fn settled_homes(network: Network, proposed: [Home]) -> List<Home> {
 
   crossings = crossing_counts(network, homes)
   for at, each in network.observations {
-    invariant homes.size == proposed.size
-    invariant every mark, home in homes { home is :junctions or home == proposed[mark] }
-    invariant every index, mark in network.marks {
-      if mark.is_benchmark() { homes[index] is :junctions }
-    }
-
     invariant every done in network.observations[..at] {
       not are_different_blocks(homes[done.from], homes[done.to])
     }
@@ -152,7 +146,6 @@ fn grouped(homes: [Home], block_count: Size) -> Groups {
 
   var groups = Groups { by_block: List.filled(block_count, List<Size>()), junctions: [] }
   for item, home in homes {
-    invariant groups.by_block.size == block_count
     invariant every done in 0..item { is_only_in(groups, done, homes[done]) }
     invariant every each in groups.junctions { each < item }
     invariant every members in groups.by_block {

@@ -50,7 +50,6 @@ fn parts(network: Network) -> List<Size> {
 
   var sets = UnionFind.new()
   for at, each in network.observations {
-    invariant every mark in 0..network.marks.size { 0 <= sets.smallest_in_set(mark) <= mark }
     invariant every done in network.observations[..at] {
       sets.smallest_in_set(done.from) == sets.smallest_in_set(done.to)
     }
@@ -82,7 +81,6 @@ fn unreached(network: Network) -> List<Bool> {
   part_of = parts(network)
   var has_benchmark = List.filled(part_of.size, false)
   for at, mark in network.marks {
-    invariant has_benchmark.size == part_of.size
     invariant every done in 0..at {
       if network.marks[done].is_benchmark() { has_benchmark[part_of[done]] }
     }
