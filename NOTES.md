@@ -20,3 +20,19 @@
 5. If no benchmark reaches a part of my network, I get no heights, and I'm told that part's marks.
    A network that benchmarks do reach is never refused for that.
 6. A benchmark keeps the height that I gave it.
+
+## Other rules that a user would notice
+- The network's marks are those that the observations name. They're reported in the order of their
+  first mention.
+- A name's case matters, and spaces around it don't. A column's name may be in any case.
+- No number may be beyond 1e12, and a length, a weight or `--sigma` has to be at least 1e-12, so
+  that the arithmetic can't overflow.
+- These are refused: an observation from a mark to itself, one with both a length and a weight, a
+  file with no observations, and a benchmark or a coordinate that's listed twice.
+- An observation between two benchmarks changes no height. It's tested, and adds a degree of freedom.
+- With no redundant observation and no `--sigma`, sigma is taken as 1 mm, and the report says so.
+- Without `--sigma`, it takes two degrees of freedom to test for outliers.
+- A residual under a nanometer is rounding, and counts as 0. That grows for heights over 10 km.
+- The grid just covers the observed marks other than benchmarks. Its block r1c1 has the least x and
+  y, and a cell with no marks isn't a block.
+- About one printed number in a million can differ in its last digit between divisions or runs.
