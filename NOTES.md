@@ -35,4 +35,5 @@
 - A residual under a nanometer is rounding, and counts as 0. That grows for heights over 10 km.
 - The grid just covers the observed marks other than benchmarks. Its block r1c1 has the least x and
   y, and a cell with no marks isn't a block.
+- A block whose marks all become junctions is still reported, with no interior marks.
 - About one printed number in a million can differ in its last digit between divisions or runs.
