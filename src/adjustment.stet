@@ -15,6 +15,8 @@ pub data Adjustment { heights: List<Estimate>, differences: List<Estimate> }
 
 // Benchmarks have to reach every mark. Each block's progress is logged.
 pub fn adjust(network: Network, division: Division) -> Adjustment {
+  proved require division.divides(network)
+
   with Junctions = junctions.System.new() {
     reductions = cores.map(blocks_of(division), block => contribute(network, division, block))
     complete(network, division, reductions)

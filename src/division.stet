@@ -10,11 +10,12 @@ pub data Proposal { block_names: List<Text>, homes: List<Home> }
 // The positions of the marks, or of the observations, that each home has.
 pub data Groups { by_block: List<List<Size>>, junctions: List<Size> }
 
-pub data Division {
-  block_names: List<Text>,
-  homes: List<Home>,
-  marks: Groups,
-  observations: Groups,
+// Only `divide` makes one, and other modules can't change it.
+pub type Division {
+  pub readonly block_names: List<Text>,
+  pub readonly homes: List<Home>,
+  pub readonly marks: Groups,
+  pub readonly observations: Groups,
 }
 
 pub fn one_block(network: Network) -> Proposal {
@@ -45,31 +46,75 @@ spec fn is_only_in(groups: Groups, item: Int, home: Home) -> Bool {
     }
 }
 
+// Whether `groups` has a list for each block, and lists no item but the first `item_count`.
+spec fn has_no_strays(groups: Groups, item_count: Int, block_count: Int) -> Bool {
+  groups.by_block.size == block_count
+    and (every item in groups.junctions { item < item_count })
+    and every members in groups.by_block {
+      every item in members { item < item_count }
+    }
+}
+
+// An observation belongs to the block whose interior it touches, if there is one.
+pub spec fn Division.home_of(self, observation: Observation) -> Home {
+  require observation.from < @homes.size, observation.to < @homes.size
+
+  if @homes[observation.from] is :block(_) {
+    @homes[observation.from]
+  } else {
+    @homes[observation.to]
+  }
+}
+
+// The rules for a division of this network.
+pub spec fn Division.divides(self, network: Network) -> Bool {
+  // Every mark is interior to exactly one block, or is a junction.
+  @homes.size == network.marks.size
+    and (every mark, home in @homes { is_only_in(@marks, mark, home) })
+    and has_no_strays(@marks, network.marks.size, @block_names.size)
+    // No observation joins the interiors of two blocks.
+    and (every each in network.observations {
+      not are_different_blocks(@homes[each.from], @homes[each.to])
+    })
+    // Each observation counts once.
+    and (every index, each in network.observations {
+      is_only_in(@observations, index, @home_of(each))
+    })
+    and has_no_strays(@observations, network.observations.size, @block_names.size)
+    // A benchmark is never interior, so it's never eliminated.
+    and every index, mark in network.marks {
+      if mark.fixed_height is not none { @homes[index] is :junctions }
+    }
+}
+
+// Whether an observation of `mark` crosses between two of the proposed blocks.
+spec fn is_on_border(network: Network, proposed: [Home], mark: Int) -> Bool {
+  proposed.size == network.marks.size and any each in network.observations {
+    (each.from == mark or each.to == mark)
+      and are_different_blocks(proposed[each.from], proposed[each.to])
+  }
+}
+
+// Whether each mark is where it was proposed, or else is a junction that had reason to be one.
+spec fn follows(homes: [Home], network: Network, proposed: [Home]) -> Bool {
+  homes.size == network.marks.size and proposed.size == homes.size and every mark, home in homes {
+    home == proposed[mark]
+      or (home is :junctions
+        and (network.marks[mark].fixed_height is not none or is_on_border(network, proposed, mark)))
+  }
+}
+
 // Follows the proposal, but makes a junction of each benchmark, and of one end of each observation
 // that would cross between blocks.
 pub fn divide(network: Network, proposal: Proposal) -> Division {
   require proposal.homes.size == network.marks.size
   require proposal.homes.all(home => home is not :block(block) or block < proposal.block_names.size)
 
-  // Every mark is interior to exactly one block, or is a junction.
-  claim result.homes.size == network.marks.size
-  claim every mark, home in result.homes { is_only_in(result.marks, mark, home) }
+  claim result.divides(network)
 
-  // No observation joins the interiors of two blocks.
-  claim every each in network.observations {
-    not are_different_blocks(result.homes[each.from], result.homes[each.to])
-  }
-
-  // Each observation counts once: in the block whose interior it touches, if there is one.
-  claim every index, each in network.observations {
-    (from, to) = (result.homes[each.from], result.homes[each.to])
-    is_only_in(result.observations, index, if from is :block(_) { from } else { to })
-  }
-
-  // A benchmark is never interior, so it's never eliminated.
-  claim every index, mark in network.marks {
-    if mark.fixed_height is not none { result.homes[index] is :junctions }
-  }
+  // Making a junction of every mark would keep those rules too.
+  claim result.block_names == proposal.block_names
+  claim follows(result.homes, network, proposal.homes)
 
   homes = settled_homes(network, proposal.homes)
   observation_homes = network.observations.map(each => {
@@ -91,8 +136,7 @@ spec fn are_different_blocks(a: Home, b: Home) -> Bool {
 fn settled_homes(network: Network, proposed: [Home]) -> List<Home> {
   require proposed.size == network.marks.size
 
-  claim result.size == proposed.size
-  claim every mark, home in result { home is :junctions or home == proposed[mark] }
+  claim follows(result, network, proposed)
   claim every index, mark in network.marks {
     if mark.is_benchmark() { result[index] is :junctions }
   }
@@ -107,6 +151,7 @@ fn settled_homes(network: Network, proposed: [Home]) -> List<Home> {
 
   crossings = crossing_counts(network, homes)
   for at, each in network.observations {
+    invariant follows(homes, network, proposed)
     invariant every done in network.observations[..at] {
       not are_different_blocks(homes[done.from], homes[done.to])
     }
@@ -143,14 +188,12 @@ fn crossing_counts(network: Network, homes: [Home]) -> List<Int> {
 
 fn grouped(homes: [Home], block_count: Size) -> Groups {
   claim every item, home in homes { is_only_in(result, item, home) }
+  claim has_no_strays(result, homes.size, block_count)
 
   var groups = Groups { by_block: List.filled(block_count, List<Size>()), junctions: [] }
   for item, home in homes {
     invariant every done in 0..item { is_only_in(groups, done, homes[done]) }
-    invariant every each in groups.junctions { each < item }
-    invariant every members in groups.by_block {
-      every each in members { each < item }
-    }
+    invariant has_no_strays(groups, item, block_count)
 
     match home {
       :block(block) => groups.by_block[block].push(item)

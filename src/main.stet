@@ -11,6 +11,37 @@ import ./reach
 import ./report { Report }
 import ./statistics
 
+// Nothing is adjusted until benchmarks are known to reach all of it.
+claim before adjustment.adjust(adjusted, _) {
+  last reach.check(checked) returned _ and identical(checked, adjusted)
+}
+
+// The division that's adjusted is the one that was made of that network.
+claim before adjustment.adjust(adjusted, used) {
+  last division.divide(divided, _) returned made
+    and identical(divided, adjusted)
+    and identical(made, used)
+}
+
+// The report is of the network and the division that were adjusted, and of what that gave.
+claim before Report.text(shown) {
+  last adjustment.adjust(adjusted, used) returned found
+    and identical(shown.network, adjusted)
+    and identical(shown.division, used)
+    and identical(shown.adjustment, found)
+}
+
+claim before Report.text(shown) {
+  last statistics.assess(assessed, found, _) returned assessment
+    and identical(shown.network, assessed)
+    and identical(shown.adjustment, found)
+    and identical(shown.assessment, assessment)
+}
+
+// Apart from the help, that report is all that goes to standard output.
+claim before io.write_stdout(printed) { last Report.text returned text and printed == text }
+claim never uses Stdout except [io.write_stdout, cli.read, cli.report]
+
 // Adjusts a leveling network by Helmert blocking.
 data Options {
   observations: cli.File,  // CSV of from, to, difference (m), and length (km) or weight
@@ -85,11 +116,6 @@ fn check_listed<T>(file: cli.File, network: Network, listed: Map<Text, T>) {
 }
 
 fn run(options: Options) {
-  // Nothing is adjusted until benchmarks are known to reach all of it.
-  claim before adjustment.adjust(adjusted, _) {
-    last reach.check(checked) returned _ and identical(checked, adjusted)
-  }
-
   benchmarks = read_file(options.benchmarks, input.read_benchmarks)
   network = read_file(options.observations, text => input.read_network(text, benchmarks))
   reach.check(network) catch e {
