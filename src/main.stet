@@ -115,12 +115,21 @@ fn check_listed<T>(file: cli.File, network: Network, listed: Map<Text, T>) {
   }
 }
 
+fn unreached_message(names: [Text]) -> Text {
+  "no benchmark reaches these marks: {names.join(", ")}"
+}
+
 fn run(options: Options) {
+  // The surveyor is told of each part that the check names.
+  claim every reach.check(_) failed refusal {
+    fails Failure { cause: :refused, messages }
+      and messages == refusal.parts.map(names => unreached_message(names))
+  }
+
   benchmarks = read_file(options.benchmarks, input.read_benchmarks)
   network = read_file(options.observations, text => input.read_network(text, benchmarks))
   reach.check(network) catch e {
-    messages = e.parts.map(names => "no benchmark reaches these marks: {names.join(", ")}")
-    fail Failure { cause: :refused, messages }
+    fail Failure { cause: :refused, messages: e.parts.map(names => unreached_message(names)) }
   }
 
   (proposal, listed) = propose(options, network)

@@ -1,5 +1,6 @@
 // These tests run the real main on a simulated machine.
 import server/scenarios { CommandResult, run_command, start_command, write_file }
+import ./samples { SampleMark }
 
 const loop_observations = "from,to,difference,length\nA,B,1.000,1\nB,C,2.000,2\nC,A,-3.006,3\n"
 
@@ -130,6 +131,61 @@ test "a refusal names all of a large part" with scenarios {
     expect run_command("apart.csv fixed.csv") == CommandResult {
       exit_code: 1,
       stderr: "helmert: no benchmark reaches these marks: {names}\n",
+    }
+  })
+}
+
+// The marks of each part, all in the order of their first mention, by a walk from each mark.
+fn walked_parts(pairs: [(SampleMark, SampleMark)]) -> List<List<SampleMark>> {
+  var mentioned = List<SampleMark>(), parts = List<List<SampleMark>>()
+  for (a, b) in pairs {
+    mentioned.push_unique(a)
+    mentioned.push_unique(b)
+  }
+
+  for start in mentioned {
+    var walked = Set.of([start])
+    for _ in mentioned {
+      for (a, b) in pairs {
+        if walked.has(a) or walked.has(b) { walked.extend([a, b]) }
+      }
+    }
+
+    parts.push_unique(mentioned.filter(mark => walked.has(mark)))
+  }
+
+  parts
+}
+
+// With few observations, a network is usually in several parts.
+type FewPairs = List<(SampleMark, SampleMark)> where it.size <= 7
+type FewMarks = List<SampleMark> where it.size <= 2
+
+test "any refusal has a line for each part that a walk finds no benchmark in" (
+  lines: FewPairs,
+  benchmarks: FewMarks,
+) with scenarios {
+  pairs = (lines + [(0, 1)]).filter(((a, b)) => a != b)
+  expected = walked_parts(pairs)
+    .filter(marks => not marks.any(mark => benchmarks.has(mark)))
+    .map(marks => {
+      "helmert: no benchmark reaches these marks: {marks.map(mark => "M{mark}").join(", ")}\n"
+    })
+
+  with_tool(() => {
+    write_file(
+      "lines.csv",
+      "from,to,difference,length\n" + pairs.map(((a, b)) => "M{a},M{b},1,1\n").join(""),
+    )
+    write_file(
+      "fixed.csv",
+      "mark,height\n" + Set.of(benchmarks).map(mark => "M{mark},5\n").join(""),
+    )
+    outcome = run_command("lines.csv fixed.csv")
+    if expected.is_empty() {
+      expect outcome.exit_code == 0
+    } else {
+      expect outcome == CommandResult { exit_code: 1, stderr: expected.join("") }
     }
   })
 }

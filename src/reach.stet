@@ -15,6 +15,54 @@ spec fn is_cut_off(network: Network, group: [Bool]) -> Bool {
     and every each in network.observations { group[each.from] == group[each.to] }
 }
 
+spec fn is_ascending(marks: [Size]) -> Bool {
+  every later in 0..marks.size {
+    every earlier in 0..later { marks[earlier] < marks[later] }
+  }
+}
+
+// Whether `marks` are one whole part that no benchmark reaches, each listed once and in order.
+spec fn is_unreached_part(network: Network, marks: [Size]) -> Bool {
+  marks.size > 0
+    and (every mark in marks {
+      mark < network.marks.size and network.marks[mark].fixed_height is none
+    })
+    and is_ascending(marks)
+    // No observation leads out of it.
+    and (every each in network.observations { marks.has(each.from) == marks.has(each.to) })
+    // It isn't two parts together, since no cut runs through it.
+    and every group: List<Bool> {
+      if is_cut_off(network, group) {
+        every mark in marks { group[mark] == group[marks[0]] }
+      }
+    }
+}
+
+// Whether `parts` has each part that no benchmark reaches once, and nothing else.
+spec fn are_unreached_parts(network: Network, parts: [List<Size>]) -> Bool {
+  (every marks in parts { is_unreached_part(network, marks) })
+    and (every later in 0..parts.size {
+      every earlier in 0..later {
+        every mark in parts[earlier] { not parts[later].has(mark) }
+      }
+    })
+    and every group: List<Bool> {
+      if is_cut_off(network, group) {
+        every mark in 0..group.size {
+          if group[mark] {
+            any marks in parts { marks.has(mark) }
+          }
+        }
+      }
+    }
+}
+
+spec fn are_names_of(names: [Text], network: Network, marks: [Size]) -> Bool {
+  names.size == marks.size and every at, mark in marks {
+    mark < network.marks.size and names[at] == network.marks[mark].name
+  }
+}
+
 pub fn check(network: Network) {
   claim if succeeds {
     every group: List<Bool> {
@@ -26,15 +74,46 @@ pub fn check(network: Network) {
     any group: List<Bool> { is_cut_off(network, group) and group.has(true) }
   }
 
-  is_unreached = unreached(network)
-  if not is_unreached.has(true) { return }
-
-  var names = Map<Size, List<Text>>()
-  for mark, part in parts(network) {
-    if is_unreached[mark] { names.get_or_insert(part, []).push(network.marks[mark].name) }
+  // A refusal names the marks of each unreached part.
+  claim if fails refusal {
+    any parts: List<List<Size>> {
+      are_unreached_parts(network, parts)
+        and refusal.parts.size == parts.size
+        and every at, marks in parts { are_names_of(refusal.parts[at], network, marks) }
+    }
   }
 
-  fail Unreached { parts: names.values() }
+  found = unreached_parts(network)
+  if found.is_empty() { return }
+  fail Unreached { parts: found.map(marks => marks.map(mark => network.marks[mark].name)) }
+}
+
+fn unreached_parts(network: Network) -> List<List<Size>> {
+  claim are_unreached_parts(network, result)
+  claim if result.size > 0 {
+    any group: List<Bool> { is_cut_off(network, group) and group.has(true) }
+  }
+
+  is_unreached = unreached(network)
+  part_of = parts(network)
+  var members = Map<Size, List<Size>>()
+  for mark, part in part_of {
+    invariant every label, marks in members {
+      marks.size > 0 and is_ascending(marks) and every each in marks {
+        each < mark and is_unreached[each] and part_of[each] == label
+      }
+    }
+
+    invariant every done in 0..mark {
+      if is_unreached[done] {
+        members.get(part_of[done]) is some(marks) and marks.has(done)
+      }
+    }
+
+    if is_unreached[mark] { members.get_or_insert(part, []).push(mark) }
+  }
+
+  members.values()
 }
 
 // Returns, for each mark, the first mark that observations tie it to.
