@@ -28,6 +28,14 @@ fn blocks_of(division: Division) -> List<Size> {
 }
 
 fn contribute(network: Network, division: Division, block: Size) -> Reduction {
+  // A block adds all of its own reduced equations, and adds them once.
+  claim junctions.add_block.calls.size == 1
+  claim before junctions.add_block(added, equations) {
+    added == block and identical(equations, reduce_block(network, division, block).remaining())
+  }
+
+  claim identical(result, reduce_block(network, division, block))
+
   name = division.block_names[block]
   Log.line("block {name}: reducing")
   reduction = reduce_block(network, division, block)

@@ -77,8 +77,7 @@ fn holds_whole_blocks(contributions: [List<Equation>]) -> Bool {
     == expected
 }
 
-test "while blocks race, the junction system is always the sum of the finished ones" {
-  (network, division) = contested()
+fn expect_whole_blocks_in_race(network: Network, division: Division) {
   blocks = blocks_of(division)
   contributions = blocks.map(block => reduce_block(network, division, block).remaining())
   with Junctions = junctions.System.new() {
@@ -91,5 +90,48 @@ test "while blocks race, the junction system is always the sum of the finished o
 
     expect Junctions.finished_blocks().sorted() == blocks
     expect_undivided(network, complete(network, division, reductions))
+  }
+}
+
+test "while blocks race, the junction system is always the sum of the finished ones" {
+  (network, division) = contested()
+  expect_whole_blocks_in_race(network, division)
+}
+
+test "any network's blocks can race, and keep the junction system their sum" (
+  survey: Survey,
+  layout: Layout,
+) {
+  network = survey.network()
+  expect_whole_blocks_in_race(network, divide(network, layout.proposal()))
+}
+
+// With so few nodes, blocks often add to the same pair, from either end.
+type FewNodes = Int where -1 <= it <= 2
+type Terms = List<(FewNodes, FewNodes, u8, i8)> where it.size <= 4
+type Blocks = List<Terms> where it.size <= 7
+
+test "any number of blocks can race, and each is told where it finished" (blocks: Blocks) {
+  contributions = blocks.map(
+    terms => terms
+      .map(((from, to, weight, moment)) => {
+        Equation { from, to, weight: F64(weight) / 7.0, moment: F64(moment) / 3.0 }
+      })
+      .filter(each => each.from != each.to)
+  )
+
+  with Junctions = junctions.System.new() {
+    places = always(
+      () => holds_whole_blocks(contributions),
+      () => {
+        simulate(() => cores.map(List<Size>.filled_by(blocks.size, block => block), block => {
+          junctions.add_block(block, contributions[block])
+        }))
+      },
+    )
+
+    finished = Junctions.finished_blocks()
+    expect finished.size == blocks.size
+    for block, place in places { expect finished[place - 1] == block }
   }
 }

@@ -6,6 +6,7 @@ import ./adjustment
 import ./division { Proposal }
 import ./grid
 import ./input { InvalidInput }
+import ./junctions { Junctions }
 import ./network { Network }
 import ./reach
 import ./report { Report }
@@ -22,6 +23,10 @@ claim before adjustment.adjust(adjusted, used) {
     and identical(divided, adjusted)
     and identical(made, used)
 }
+
+// The junction system only changes by whole blocks.
+claim never uses Junctions.add except [junctions.add_block]
+claim never uses Junctions.mark_finished except [junctions.add_block]
 
 // The report is of the network and the division that were adjusted, and of what that gave.
 claim before Report.text(shown) {
