@@ -1,7 +1,7 @@
 // Helmert blocking: reduce the blocks in parallel, solve the junction system, and recover the
 // blocks.
 import cores
-import ./division { Division }
+import ./division { Division, Groups, is_only_in }
 import ./equation { Equation, datum, equation_of, node_of }
 import ./junctions { Junctions }
 import ./network { Network, Observation }
@@ -13,9 +13,27 @@ pub data Estimate { value: F64 = 0.0, cofactor: F64 = 0.0 }
 // These are in the order of the network's marks and observations.
 pub data Adjustment { heights: List<Estimate>, differences: List<Estimate> }
 
+// Whether there's a height for each mark, and each benchmark has the one that it was given, to the
+// bit and with no error.
+spec fn keeps_benchmarks(adjustment: Adjustment, network: Network) -> Bool {
+  adjustment.heights.size == network.marks.size and every at, mark in network.marks {
+    if mark.fixed_height is some(given) {
+      identical(adjustment.heights[at], Estimate { value: given, cofactor: 0.0 })
+    }
+  }
+}
+
 // Benchmarks have to reach every mark. Each block's progress is logged.
 pub fn adjust(network: Network, division: Division) -> Adjustment {
   proved require division.divides(network)
+
+  claim keeps_benchmarks(result, network)
+
+  // The result is what the blocks recovered, untouched.
+  claim last recover_blocks(given, used, _, _) returned whole
+    and identical(given, network)
+    and identical(used, division)
+    and identical(whole, result)
 
   with Junctions = junctions.System.new() {
     reductions = cores.map(blocks_of(division), block => contribute(network, division, block))
@@ -58,6 +76,8 @@ fn equations_of(network: Network, observations: [Size]) -> List<Equation> {
 // Solves the junction system, along with the observations that join junctions only, and then
 // recovers each block.
 fn complete(network: Network, division: Division, reductions: [Reduction]) -> Adjustment {
+  proved require division.divides(network)
+
   if Junctions.finished_blocks().sorted() != blocks_of(division) {
     panic("each block is added once before the junction system is solved")
   }
@@ -66,26 +86,93 @@ fn complete(network: Network, division: Division, reductions: [Reduction]) -> Ad
   unknowns = marks.junctions.filter(mark => not network.marks[mark].is_benchmark())
   Log.line("junction system: solving for {unknowns.size} of the heights")
   reduced = reduce(Junctions.equations() + equations_of(network, observations.junctions), unknowns)
-  outer = reduced.solve()
+  recover_blocks(network, division, reductions, reduced.solve())
+}
 
+// Recovers each block from `outer`, the junction system's solution, and puts the estimates in the
+// network's order.
+fn recover_blocks(
+  network: Network,
+  division: Division,
+  reductions: [Reduction],
+  outer: Solution,
+) -> Adjustment {
+  require reductions.size == division.block_names.size
+  proved require division.divides(network)
+
+  claim keeps_benchmarks(result, network)
+
+  // Each mark and each observation has its own estimate, from the solution of its own home.
+  claim result.heights.size == network.marks.size
+  claim every mark, home in division.homes {
+    identical(result.heights[mark], match home {
+      :block(block) => mark_estimate(network, reductions[block].recover(outer), mark)
+      :junctions => mark_estimate(network, outer, mark)
+    })
+  }
+
+  claim result.differences.size == network.observations.size
+  claim every index, each in network.observations {
+    identical(result.differences[index], match division.home_of(each) {
+      :block(block) => observation_estimate(network, reductions[block].recover(outer), each)
+      :junctions => observation_estimate(network, outer, each)
+    })
+  }
+
+  Division { marks, observations, .. } = division
   recovered = cores.map(blocks_of(division), block => {
     solution = reductions[block].recover(outer)
     Log.line("block {division.block_names[block]}: heights recovered")
     estimates(network, solution, marks.by_block[block], observations.by_block[block])
   })
 
-  var whole = Adjustment {
-    heights: List.filled(network.marks.size, Estimate {}),
-    differences: List.filled(network.observations.size, Estimate {}),
+  prove every block, part in recovered {
+    are_estimates(
+      part,
+      network,
+      reductions[block].recover(outer),
+      marks.by_block[block],
+      observations.by_block[block],
+    )
   }
 
   at_junctions = estimates(network, outer, marks.junctions, observations.junctions)
-  whole.fill_in(at_junctions, marks.junctions, observations.junctions)
-  for block, part in recovered {
-    whole.fill_in(part, marks.by_block[block], observations.by_block[block])
+  Adjustment {
+    heights: gathered(
+      network.marks.size,
+      marks,
+      at_junctions.heights,
+      recovered.map(part => part.heights),
+    ),
+    differences: gathered(
+      network.observations.size,
+      observations,
+      at_junctions.differences,
+      recovered.map(part => part.differences),
+    ),
   }
+}
 
-  whole
+// Whether `part` has what `solution` gives for each of these marks and observations.
+spec fn are_estimates(
+  part: Adjustment,
+  network: Network,
+  solution: Solution,
+  marks: [Size],
+  observations: [Size],
+) -> Bool {
+  part.heights.size == marks.size
+    and part.differences.size == observations.size
+    and (every at, mark in marks {
+      identical(part.heights[at], mark_estimate(network, solution, mark))
+    })
+    and every at, index in observations {
+      index < network.observations.size
+        and identical(
+          part.differences[at],
+          observation_estimate(network, solution, network.observations[index]),
+        )
+    }
 }
 
 // Returns the estimates of just these marks and observations.
@@ -95,27 +182,114 @@ fn estimates(
   marks: [Size],
   observations: [Size],
 ) -> Adjustment {
-  heights = marks.map(mark => Estimate {
+  claim are_estimates(result, network, solution, marks, observations)
+
+  Adjustment {
+    heights: marks.map(mark => mark_estimate(network, solution, mark)),
+    differences: observations.map(
+      index => observation_estimate(network, solution, network.observations[index])
+    ),
+  }
+}
+
+fn mark_estimate(network: Network, solution: Solution, mark: Size) -> Estimate {
+  Estimate {
     value: height_of(network, solution, mark),
     cofactor: solution.cofactor(node_of(network, mark), datum),
-  })
+  }
+}
 
-  differences = observations.map(index => {
-    Observation { from, to, .. } = network.observations[index]
-    Estimate {
-      value: height_of(network, solution, to) - height_of(network, solution, from),
-      cofactor: solution.cofactor(node_of(network, from), node_of(network, to)),
-    }
-  })
-
-  Adjustment { heights, differences }
+fn observation_estimate(
+  network: Network,
+  solution: Solution,
+  observation: Observation,
+) -> Estimate {
+  Observation { from, to, .. } = observation
+  Estimate {
+    value: height_of(network, solution, to) - height_of(network, solution, from),
+    cofactor: solution.cofactor(node_of(network, from), node_of(network, to)),
+  }
 }
 
 fn height_of(network: Network, solution: Solution, mark: Size) -> F64 {
   network.marks[mark].fixed_height else solution.height(mark)
 }
 
-fn Adjustment.fill_in(edit self, part: Adjustment, marks: [Size], observations: [Size]) {
-  for at, mark in marks { @heights[mark] = part.heights[at] }
-  for at, index in observations { @differences[index] = part.differences[at] }
+// Whether `whole` has the estimate that `part` gives for `item`, which is one of `items`.
+spec fn is_taken_from(whole: [Estimate], item: Int, items: [Size], part: [Estimate]) -> Bool {
+  0 <= item < whole.size and any at, each in items {
+    each == item and at < part.size and identical(whole[item], part[at])
+  }
+}
+
+// Merges the estimates of each home's items into one list.
+fn gathered(
+  size: Size,
+  groups: Groups,
+  at_junctions: [Estimate],
+  by_block: [List<Estimate>],
+) -> List<Estimate> {
+  require by_block.size == groups.by_block.size
+
+  claim result.size == size
+  claim every item in 0..size {
+    if is_only_in(groups, item, :junctions) {
+      is_taken_from(result, item, groups.junctions, at_junctions)
+    }
+  }
+
+  claim every item in 0..size {
+    every block, items in groups.by_block {
+      if is_only_in(groups, item, :block(block)) {
+        is_taken_from(result, item, items, by_block[block])
+      }
+    }
+  }
+
+  var whole = List.filled(size, Estimate {})
+  fill_in(edit whole, groups.junctions, at_junctions)
+  for block, part in by_block {
+    invariant whole.size == size
+    invariant every item in 0..size {
+      if is_only_in(groups, item, :junctions) {
+        is_taken_from(whole, item, groups.junctions, at_junctions)
+      }
+    }
+
+    invariant every item in 0..size {
+      every done in 0..block {
+        if is_only_in(groups, item, :block(done)) {
+          is_taken_from(whole, item, groups.by_block[done], by_block[done])
+        }
+      }
+    }
+
+    fill_in(edit whole, groups.by_block[block], part)
+  }
+
+  whole
+}
+
+fn fill_in(edit whole: List<Estimate>, items: [Size], part: [Estimate]) {
+  claim whole.size == (old whole).size
+  claim every item in 0..whole.size {
+    if items.has(item) {
+      is_taken_from(whole, item, items, part)
+    } else {
+      identical(whole[item], (old whole)[item])
+    }
+  }
+
+  for at, item in items {
+    invariant whole.size == (old whole).size
+    invariant every each in 0..whole.size {
+      if items[..at].has(each) {
+        is_taken_from(whole, each, items, part)
+      } else {
+        identical(whole[each], (old whole)[each])
+      }
+    }
+
+    whole[item] = part[at]
+  }
 }

@@ -38,7 +38,7 @@ pub fn named_blocks(network: Network, blocks: Map<Text, Text?>) -> Proposal {
 }
 
 // Whether `groups` lists `item` once under `home`, and nowhere else.
-spec fn is_only_in(groups: Groups, item: Int, home: Home) -> Bool {
+pub spec fn is_only_in(groups: Groups, item: Int, home: Home) -> Bool {
   groups.junctions.count(each => each == item) == (if home is :junctions { 1 } else { 0 })
     and (if home is :block(block) { block < groups.by_block.size })
     and every block, members in groups.by_block {
