@@ -35,6 +35,17 @@ pub fn read_points(text: Str) -> Map<Text, Point> {
 // Reads the columns from, to, difference, and length or weight. The network's marks are those that
 // the observations name, in the order of their first mention.
 pub fn read_network(text: Str, benchmarks: Map<Text, F64>) -> Network {
+  // A name stands for one mark, which is a benchmark just if it's listed as one, at that height.
+  claim if succeeds {
+    every later in 0..result.marks.size {
+      every earlier in 0..later { result.marks[earlier].name != result.marks[later].name }
+    }
+  }
+
+  claim if succeeds {
+    every mark in result.marks { identical(mark.fixed_height, benchmarks.get(mark.name)) }
+  }
+
   var positions = Map<Text, Size>(), observations = List<Observation>()
   each_row(text, ["from", "to", "difference"], row => {
     from = position_of(edit positions, mark_name(row, "from"))

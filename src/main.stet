@@ -12,6 +12,14 @@ import ./reach
 import ./report { Report }
 import ./statistics
 
+// The network that's checked is the one that was read, with the benchmarks that were read.
+claim before reach.check(checked) {
+  last input.read_benchmarks returned listed
+    and last input.read_network(_, given) returned network
+    and identical(given, listed)
+    and identical(network, checked)
+}
+
 // Nothing is adjusted until benchmarks are known to reach all of it.
 claim before adjustment.adjust(adjusted, _) {
   last reach.check(checked) returned _ and identical(checked, adjusted)

@@ -1,6 +1,7 @@
 // These tests run the real main on a simulated machine.
 import server/scenarios { CommandResult, run_command, start_command, write_file }
-import ./samples { SampleMark }
+import ./model
+import ./samples { Layout, SampleMark, Survey }
 
 const loop_observations = "from,to,difference,length\nA,B,1.000,1\nB,C,2.000,2\nC,A,-3.006,3\n"
 
@@ -267,6 +268,61 @@ test "a grid needs each mark's place, and options that make sense" with scenario
       == CommandResult { exit_code: 1, stderr: "helmert: xy.csv: these marks aren't listed: C\n" }
     for options in ["--cells 2", "--grid xy.csv --cells 0", "--grid xy.csv --blocks xy.csv"] {
       expect run_command("loop.csv fixed.csv {options}").exit_code == 2
+    }
+  })
+}
+
+fn write_survey(network: Network, proposal: Proposal) {
+  var lines = "from,to,difference,weight\n", fixed = "mark,height\n", blocks = "mark,block\n"
+  for each in network.observations {
+    lines.add("M{each.from},M{each.to},{each.difference},{each.weight}\n")
+  }
+
+  for at, mark in network.marks {
+    if mark.fixed_height is some(height) { fixed.add("M{at},{height}\n") }
+    blocks.add(if proposal.homes[at] is :block(block) { "M{at},B{block}\n" } else { "M{at},\n" })
+  }
+
+  write_file("lines.csv", lines)
+  write_file("fixed.csv", fixed)
+  write_file("blocks.csv", blocks)
+}
+
+// Whether `printed` is `value`, rounded to the places that it has.
+fn is_printed(printed: Str, value: F64) -> Bool {
+  places = (printed.cut('.').1 else "").size
+  printed.to_float() is some(number) and (number - value).abs() <= 0.5001 / 10.0.powi(places)
+}
+
+test "any report has each mark's and each observation's own undivided results" (
+  survey: Survey,
+  layout: Layout,
+) with scenarios {
+  network = survey.network()
+  expected = model.undivided(network)
+  with_tool(() => {
+    write_survey(network, layout.proposal())
+    report = run_command("lines.csv fixed.csv --blocks blocks.csv --sigma 2").stdout
+
+    heights = section(report, "Heights")[1..].map(line => line.words().list().map(word => "{word}"))
+    expect heights.size == network.marks.size
+    for at, mark in network.marks {
+      row = heights.first_where(each => each[0] == mark.name) else panic("each mark is reported")
+      expect is_printed(row[1], expected.heights[at])
+      expect is_printed(row[2], 2.0 * expected.inverse[at][at].sqrt())
+      if mark.fixed_height is some(given) {
+        expect row[1].to_float() == given and row[2] == "0.00" and row[3] == "benchmark"
+      }
+    }
+
+    residuals = section(report, "Residuals")[1..]
+    expect residuals.size == network.observations.size
+    for at, each in network.observations {
+      row = residuals[at].words().list()
+      adjusted = expected.heights[each.to] - expected.heights[each.from]
+      expect row[0] == "{at + 2}" and row[1] == "M{each.from}" and row[2] == "M{each.to}"
+      expect is_printed(row[4], 1000.0 * (adjusted - each.difference))
+      expect is_printed(row[5], 1.0 - each.weight * expected.cofactor(each.from, each.to))
     }
   })
 }
