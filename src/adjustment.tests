@@ -1,3 +1,4 @@
+import random
 import sim { always }
 import ./division { Home, Proposal, divide }
 import ./model
@@ -39,6 +40,46 @@ test "every order of finishing gives the undivided solution" (survey: Survey, la
 
       expect_undivided(network, complete(network, division, reductions))
     }
+  }
+}
+
+// A ragged mesh, in which each mark is tied to a recent one, and many to one in the row above.
+fn mesh(width: Size, size: Size, edit rng: random.Rng) -> Network {
+  var observations = List<Observation>(), benchmarks = List<(Int, F64)>()
+  for mark in 1..size {
+    var others: List<Int> = [max(mark - 1 - rng.below(2), 0)]
+    if mark >= width and rng.below(4) > 0 { others.push(mark - width) }
+    for other in others {
+      observations.push(observe(other, mark, rng.float() * 20.0 - 10.0, 0.1 + rng.float() * 5.0))
+    }
+  }
+
+  for _ in 0..=rng.below(4) { benchmarks.push((rng.below(size), rng.float() * 100.0)) }
+  network_of(size, benchmarks, observations)
+}
+
+type BlockCount = Int where 1 <= it <= 12
+
+test "a mesh gives the undivided solution, with many blocks finishing in any order" (
+  seed: u64,
+  block_count: BlockCount,
+) {
+  var rng = random.new(seed)
+  network = mesh(10, 120, edit rng)
+  division = divide(network, Proposal {
+    block_names: List.filled_by(block_count, block => "B{block}"),
+    homes: List.filled_by(120, mark => Home.block((mark / 30 * 3 + mark % 10 / 4) % block_count)),
+  })
+
+  reductions = blocks_of(division).map(block => reduce_block(network, division, block))
+  var order = blocks_of(division)
+  rng.shuffle(edit order)
+  with Junctions = junctions.System.new() {
+    for block in order {
+      _ = junctions.add_block(block, reductions[block].remaining())
+    }
+
+    expect_undivided(network, complete(network, division, reductions))
   }
 }
 
