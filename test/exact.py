@@ -2,6 +2,8 @@
 """Compares the built program, $PROGRAM, with an undivided solution in exact fractions.
 
 The weights span all that the program accepts, where a solution in floats would be no reference.
+Further networks have their sigma estimated. Their weights go from 1e-6 to 1e6, since beyond that
+the standard errors are known to miss the tolerance, as the top of NOTES.md says.
 """
 import os
 import random
@@ -32,6 +34,10 @@ def solve(size, fixed, observations):
     return [row[-1] for row in rows], [row[size:-1] for row in rows]
 
 
+def any_weight(rng, decades):
+    return Fraction(10) ** rng.randint(-decades, decades)
+
+
 def write_csv(path, header, rows):
     with open(path, "w") as file:
         file.write("\n".join([header] + rows))
@@ -43,33 +49,47 @@ def expect_near(printed, exact, tolerance):
     assert abs(float(printed) - exact) <= rounding + tolerance, (seed, printed, float(exact))
 
 
-for seed in range(100):
+for seed in range(200):
     rng = random.Random(seed)
+    is_sigma_given = seed < 100
+    decades = 12 if is_sigma_given else 6
     size = rng.randint(2, 14)
     fixed = {rng.randrange(size): Fraction(rng.randint(-400_000, 9_000_000), 1000) for _ in range(2)}
     pairs = [(rng.randrange(mark), mark) for mark in range(1, size)]
     pairs += [rng.sample(range(size), 2) for _ in range(rng.randint(0, 20))]
     observations = [
-        (a, b, Fraction(rng.randint(-500_000, 500_000), 1000), Fraction(10) ** rng.randint(-12, 12))
+        (a, b, Fraction(rng.randint(-500_000, 500_000), 1000), any_weight(rng, decades))
         for a, b in pairs
     ]
+    if not is_sigma_given:
+        # As in a real survey, the observations agree to within a few millimeters.
+        truth = [fixed.get(mark, Fraction(rng.randint(0, 9_000_000), 1000)) for mark in range(size)]
+        observations = [
+            (a, b, truth[b] - truth[a] + Fraction(rng.randint(-5, 5), 1000), weight)
+            for a, b, _, weight in observations
+        ]
 
     write_csv("fixed.csv", "mark,height", [f"{mark},{float(h)}" for mark, h in fixed.items()])
     write_csv("blocks.csv", "mark,block", [f"{mark},{rng.choice('aaabbc ')}" for mark in range(size)])
     rows = [f"{a},{b},{float(difference)},{float(weight)}" for a, b, difference, weight in observations]
     write_csv("lines.csv", "from,to,difference,weight", rows)
-    command = [os.environ["PROGRAM"], "lines.csv", "fixed.csv", "--blocks", "blocks.csv", "--sigma", "1"]
+    command = [os.environ["PROGRAM"], "lines.csv", "fixed.csv", "--blocks", "blocks.csv"]
+    command += ["--sigma", "1"] if is_sigma_given else []
     report = subprocess.run(command, capture_output=True, text=True, check=True).stdout
     marks, residuals = (
         [line.split() for line in section.splitlines()[2:]] for section in report.split("\n\n")[2:]
     )
 
     heights, inverse = solve(size, fixed, observations)
+    freedom = len(observations) - size + len(fixed)
+    squares = sum(weight * (heights[b] - heights[a] - d) ** 2 for a, b, d, weight in observations)
+    sigma = 1 if is_sigma_given or freedom == 0 else 1000 * (squares / freedom) ** 0.5
     assert len(marks) == size and len(residuals) == len(observations)
     for row in marks:
         mark = int(row[0])
         expect_near(row[1], heights[mark], 1e-6)
-        expect_near(row[2], inverse[mark][mark] ** 0.5, 1e-6)
+        standard_error = sigma * inverse[mark][mark] ** 0.5
+        expect_near(row[2], standard_error, 1e-6 if is_sigma_given else 1e-3)
     for row, (a, b, difference, weight) in zip(residuals, observations):
         expect_near(row[4], 1000 * (heights[b] - heights[a] - difference), 1e-3)
         expect_near(row[5], 1 - weight * (inverse[a][a] + inverse[b][b] - 2 * inverse[a][b]), 1e-9)
