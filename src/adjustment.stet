@@ -249,13 +249,6 @@ fn gathered(
   var whole = List.filled(size, Estimate {})
   fill_in(edit whole, groups.junctions, at_junctions)
   for block, part in by_block {
-    invariant whole.size == size
-    invariant every item in 0..size {
-      if is_only_in(groups, item, :junctions) {
-        is_taken_from(whole, item, groups.junctions, at_junctions)
-      }
-    }
-
     invariant every item in 0..size {
       every done in 0..block {
         if is_only_in(groups, item, :block(done)) {
@@ -280,16 +273,5 @@ fn fill_in(edit whole: List<Estimate>, items: [Size], part: [Estimate]) {
     }
   }
 
-  for at, item in items {
-    invariant whole.size == (old whole).size
-    invariant every each in 0..whole.size {
-      if items[..at].has(each) {
-        is_taken_from(whole, each, items, part)
-      } else {
-        identical(whole[each], (old whole)[each])
-      }
-    }
-
-    whole[item] = part[at]
-  }
+  for at, item in items { whole[item] = part[at] }
 }

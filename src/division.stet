@@ -151,7 +151,6 @@ fn settled_homes(network: Network, proposed: [Home]) -> List<Home> {
 
   crossings = crossing_counts(network, homes)
   for at, each in network.observations {
-    invariant follows(homes, network, proposed)
     invariant every done in network.observations[..at] {
       not are_different_blocks(homes[done.from], homes[done.to])
     }

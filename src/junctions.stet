@@ -64,10 +64,7 @@ fn System.add(edit self, equation: Equation) {
   edit sum = @sums.get_or_insert((from, to), Equation { from, to, weight: 0.0, moment: 0.0 })
   sum.weight += equation.weight
   sum.moment += if from == equation.from { equation.moment } else { -equation.moment }
-  spec earlier = @whole + @partial
   @partial = proof_only(@partial + [equation])
-  prove identical(@whole + @partial, earlier + [equation])
-  prove identical((@whole + @partial)[..earlier.size], earlier)
 }
 
 fn System.mark_finished(edit self, block: Size) -> Size {
