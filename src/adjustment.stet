@@ -35,6 +35,13 @@ pub fn adjust(network: Network, division: Division) -> Adjustment {
     and identical(used, division)
     and identical(whole, result)
 
+  // Each block is recovered from its own reduction.
+  claim before complete(_, _, reductions) {
+    reductions.size == division.block_names.size and every block, reduction in reductions {
+      identical(reduction, reduce_block(network, division, block))
+    }
+  }
+
   with Junctions = junctions.System.new() {
     reductions = cores.map(blocks_of(division), block => contribute(network, division, block))
     complete(network, division, reductions)
@@ -77,6 +84,20 @@ fn equations_of(network: Network, observations: [Size]) -> List<Equation> {
 // recovers each block.
 fn complete(network: Network, division: Division, reductions: [Reduction]) -> Adjustment {
   proved require division.divides(network)
+
+  // What's solved is the blocks' sum and the observations that no block has, and nothing else.
+  claim before reduce(equations, _) {
+    last Junctions.equations returned sums
+      and identical(equations, sums + equations_of(network, division.observations.junctions))
+  }
+
+  claim before recover_blocks(_, _, given, outer) {
+    identical(given, reductions)
+      and last reduce returned reduced
+      and last Reduction.solve(solved) returned solution
+      and identical(solved, reduced)
+      and identical(solution, outer)
+  }
 
   if Junctions.finished_blocks().sorted() != blocks_of(division) {
     panic("each block is added once before the junction system is solved")
