@@ -33,6 +33,7 @@ claim before adjustment.adjust(adjusted, used) {
 }
 
 // The junction system only changes by whole blocks.
+claim never uses junctions.add_block except [adjustment.contribute]
 claim never uses Junctions.add except [junctions.add_block]
 claim never uses Junctions.mark_finished except [junctions.add_block]
 
