@@ -1,6 +1,13 @@
 # Notes
 
 ## Open questions about the spec
+- **Should a huge standard error have a relative tolerance?** The spec only sets a tolerance for
+  heights. Rule 1 also holds standard errors to 0.001 mm, and the program can miss that if sigma is
+  estimated and the weights are extremely far apart. With weights from 1e-10 to 1e11, one was
+  44743.40 mm whole and 44743.42 mm divided, because a very strong line's residual fell on either
+  side of the nanometer that counts as 0. No miss was found with weights from 1e-6 to 1e6. A 64-bit
+  float can't hold the largest standard errors to 0.001 mm at all, so either the rule or the
+  accepted range of weights has to change.
 - **Is a division wrong if an observation crosses from one block to another?** The spec has the
   surveyor supply blocks, but not junctions. So it's accepted, and one end of that observation
   becomes a junction.

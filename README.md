@@ -54,21 +54,44 @@ much quicker: 860,000 observations take 3 s.
 
 ## What's proved, and what's tested
 
-Proved:
-- The check for unreached marks refuses a network exactly when some mark has no route to a
-  benchmark, and nothing is adjusted until it has passed. The list of names in the refusal is only
-  tested.
-- The division makes every mark interior to exactly one block, or a junction. No observation joins
-  the interiors of two blocks, and each is given to exactly one block or to the junction system.
-  That marks otherwise stay in the blocks that you chose is only tested.
+Proved, for every run that gets that far:
+- **Unreached marks.** A network is refused as unreached exactly when some mark has no route to a
+  benchmark, and nothing is adjusted until that check has passed. The refusal has one list of names
+  for each unreached part, with all of that part's marks, once each, and no others. Joining the
+  names into a line, and printing it, are only tested.
+- **The division.** Every mark is interior to exactly one block, or is a junction. No observation
+  joins the interiors of two blocks, and each is given to exactly one block or to the junction
+  system. A mark stays in the block that was proposed for it, unless it's a benchmark or one of its
+  observations crosses to another block. That same division is the one that's adjusted and reported.
+  Making the proposal from your file or the grid is only tested.
+- **The junction system.** It's always the sum of the equations that have been added to it, to the
+  bit and in the order that they came. A block adds each of its reduced equations once, and only
+  then is called finished, and nothing else adds any. What's solved is that sum, with the
+  observations between junctions. That one block's additions can't be interrupted by another task
+  rests on an atomic block, which a proof can't see, so it's only tested.
+- **Benchmarks.** A mark is a benchmark just if it was read as one. The adjustment gives it the
+  height that was read, to the bit, and no error of its own. Reading that number and printing it are
+  only tested.
+- **Nothing is left blank.** Every mark and every observation gets its own estimate, from the
+  solution of its own block or of the junction system, and the report is made from those. That these
+  solutions are right is only tested.
 
 Only tested:
-- The heights, standard errors and residuals, and so the tolerance, and that benchmarks stay fixed.
-  Generated networks are compared with a dense undivided solution, in each order that three blocks
-  can finish in, and with exact fractions for weights from 1e-12 to 1e12. Networks of nearly 100,000
-  observations are adjusted both whole and divided.
-- That the junction system is always the sum of the finished blocks. A simulation checks it at each
-  step, while three blocks race.
-- The outlier tests, the grid, reading the files and the report.
+- **The arithmetic, and so the tolerance.** No proof says that an observation becomes the right
+  equation, or that reducing, solving and recovering are right.
+  - Generated networks of 9 and of 120 marks are compared with a dense undivided solution,
+    unrounded. The small ones finish in each order of three blocks, and the others in random orders
+    of up to 12.
+  - Networks of up to 100,000 marks are built from a known answer, and their unrounded heights and
+    adjusted differences have to meet the tolerance, whole and in 9 or 144 blocks. The worst height
+    is off by under a nanometer. Their standard errors are only compared between divisions.
+  - Printed results are compared with exact fractions, for weights from 1e-12 to 1e12, or from 1e-6
+    to 1e6 if sigma is estimated. Beyond that, standard errors can miss the tolerance (see
+    NOTES.md).
+- **That no task sees part of a block in the junction system.** Simulations check it at each step,
+  while the blocks of generated networks race, and while up to seven generated blocks do.
+- The outlier tests, the grid, reading the files and laying out the report. Generated surveys go
+  through the whole command, and each printed height, residual and refusal is compared with a
+  model's.
 
 Checked on every run: each block was added exactly once before the junction system is solved.
