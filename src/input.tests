@@ -14,6 +14,17 @@ test "a network is read with lengths or weights, as a spreadsheet writes it" {
   ]
 }
 
+test "a no-break or a wide space around a name doesn't make it another mark" {
+  space = each("\u{a0}", "\u{202f}", "\u{3000}")
+  network = read_network(
+    "from,to,difference,length\nA,B,1,1\nB{space},{space}A,-1.5,1\n",
+    read_benchmarks("mark,height\nA{space},100\n"),
+  )
+
+  expect network.marks == [Mark { name: "A", fixed_height: 100.0 }, Mark { name: "B" }]
+  expect benchmarks_outcome("{space}mark,height{space}\nA,{space}100\n") == "accepted"
+}
+
 fn outcome(read: fn() fails InvalidInput) -> Text {
   read() catch e { return "{e.line}: {e.message}" }
   "accepted"
