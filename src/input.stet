@@ -1,5 +1,6 @@
 // Reads the surveyor's CSV files. Columns are found by name, and any others are ignored.
 import csv
+import unicode
 import ./grid { Point }
 import ./network { Mark, Network, Observation }
 
@@ -94,7 +95,7 @@ fn read_by_mark<T: Owned>(
 fn each_row(text: Str, columns: [Str], handle: fn(csv.Reader) fails InvalidInput) {
   {
     var reader = csv.named_reader(text, ',')
-    reader.rename_columns(name => name.trim().lower_ascii())
+    reader.rename_columns(name => unicode.trim(name).lower_ascii())
     for column in columns {
       if not reader.names.any(name => name == column) {
         fail InvalidInput { line: 1, message: "the header has no column called {column}" }
@@ -111,7 +112,7 @@ fn each_row(text: Str, columns: [Str], handle: fn(csv.Reader) fails InvalidInput
 }
 
 // A column that the file doesn't have reads as blank.
-fn cell(row: csv.Reader, column: Str) -> Text { (row.get(column) else "").trim() }
+fn cell(row: csv.Reader, column: Str) -> Text { unicode.trim(row.get(column) else "") }
 
 fn mark_name(row: csv.Reader, column: Str) -> Text {
   name = cell(row, column)
