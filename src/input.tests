@@ -62,6 +62,17 @@ test benchmarks_outcome {
   "mark,height\nA,1\n A ,2" => "3: A is listed twice"
 }
 
+test "columns that aren't used may share a name, and those that are may not" {
+  expect benchmarks_outcome("mark,note,height,Note\nA,brass,1,1987\n") == "accepted"
+  expect benchmarks_outcome("mark,height, , \nA,1,,\n") == "accepted"
+  expect benchmarks_outcome("mark,height,Height\nA,1,2\n") == "1: two columns have the same name"
+}
+
+test "the header may come after empty rows, and a mistake in it has its own line" {
+  expect benchmarks_outcome(",\nmark,height\nA,1\n") == "accepted"
+  expect benchmarks_outcome("\n\nmark,level\nA,1\n") == "3: the header has no column called height"
+}
+
 test "a mark with no block, or with two, is a junction" {
   blocks = read_blocks("mark,block\nA,x\nB,\nC,x\nC,y\nC,x\nD,y\nD,y\nB,x\n")
   expect blocks.map((mark, block) => "{mark}:{block else "-"}") == ["A:x", "B:-", "C:-", "D:y"]
