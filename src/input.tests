@@ -1,3 +1,5 @@
+import random
+
 test "a network is read with lengths or weights, as a spreadsheet writes it" {
   benchmarks = read_benchmarks("mark,height\nB,10.5\nunused,3\n")
   network = read_network(
@@ -71,6 +73,53 @@ test "columns that aren't used may share a name, and those that are may not" {
 test "the header may come after empty rows, and a mistake in it has its own line" {
   expect benchmarks_outcome(",\nmark,height\nA,1\n") == "accepted"
   expect benchmarks_outcome("\n\nmark,level\nA,1\n") == "3: the header has no column called height"
+}
+
+table Spare | heading: Str {
+  note      | "note"
+  capital   | " Note"
+  unnamed   | ""
+  spaces    | " "
+  similar   | "heights"
+}
+
+type EmptyRow = no_cells | empty_cells
+
+// All that a sheet can have besides its data: other columns, and empty rows above each real one.
+data Sheet { seed: u64, spares: List<Spare>, gaps: [List<EmptyRow>; 3] }
+
+// Returns the file with its columns shuffled, and the line that each of the rows is on.
+fn Sheet.written(self, rows: [[Str; 2]; 3]) -> (Text, List<Int>) {
+  var rng = random.new(@seed), order = List.filled_by(2 + @spares.size, column => column)
+  rng.shuffle(edit order)
+  var lines = List<Text>(), numbers = List<Int>()
+  for at, row in rows {
+    for gap in @gaps[at] {
+      lines.push(if gap is :no_cells { "" } else { ",".repeat(order.size - 1) })
+    }
+
+    cells = row.map(each => "{each}")
+      + @spares.map(spare => if at == 0 { "{spare.heading}" } else { "7" })
+    lines.push(order.map(column => cells[column]).join(","))
+    numbers.push(lines.size)
+  }
+
+  (lines.join("\n"), numbers)
+}
+
+test "however a sheet is laid out, it has the same data, and a mistake has its line" (
+  sheet: Sheet,
+) {
+  (text, lines) = sheet.written([["mark", "height"], ["A", "1"], ["B", "2"]])
+  expect read_benchmarks(text).map((mark, height) => "{mark} {height}") == ["A 1", "B 2"]
+  expect benchmarks_outcome(sheet.written([["mark", "level"], ["A", "1"], ["B", "2"]]).0)
+    == "{lines[0]}: the header has no column called height"
+  expect benchmarks_outcome(sheet.written([["mark", "height"], ["A", "1"], ["A", "2"]]).0)
+    == "{lines[2]}: A is listed twice"
+
+  // A stray or a decimal comma would put the cells after it in the wrong columns.
+  expect benchmarks_outcome(sheet.written([["mark", "height"], ["A", "1,5"], ["B", "2"]]).0)
+    == "{lines[1]}: a row has a different number of cells than the header"
 }
 
 test "a mark with no block, or with two, is a junction" {
