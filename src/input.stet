@@ -10,6 +10,8 @@ const min_magnitude = 1e-12
 
 pub data InvalidInput { line: Size, message: Text }
 
+type Row { header: [Text], cells: [Text], line: Size }
+
 // Reads the columns mark and height.
 pub fn read_benchmarks(text: Str) -> Map<Text, F64> {
   read_by_mark(text, ["mark", "height"], row => number(row, "height"))
@@ -19,7 +21,7 @@ pub fn read_benchmarks(text: Str) -> Map<Text, F64> {
 // or it's listed in two different blocks.
 pub fn read_blocks(text: Str) -> Map<Text, Text?> {
   var blocks = Map<Text, Text?>()
-  each_row(text, ["mark", "block"], row => {
+  each_row(text, ["mark", "block"], [], row => {
     block: Text? = if cell(row, "block").is_empty() { none } else { cell(row, "block") }
     edit listed = blocks.get_or_insert(mark_name(row, "mark"), block)
     if listed != block { listed = none }
@@ -48,7 +50,7 @@ pub fn read_network(text: Str, benchmarks: Map<Text, F64>) -> Network {
   }
 
   var positions = Map<Text, Size>(), observations = List<Observation>()
-  each_row(text, ["from", "to", "difference"], row => {
+  each_row(text, ["from", "to", "difference"], ["length", "weight"], row => {
     from = position_of(edit positions, mark_name(row, "from"))
     to = position_of(edit positions, mark_name(row, "to"))
     if from == to { fail invalid(row, "from and to are the same mark") }
@@ -70,7 +72,7 @@ fn position_of(edit positions: Map<Text, Size>, name: Str) -> Size {
 }
 
 // A leveled line's variance grows with its length, so one kilometer has a weight of 1.
-fn weight(row: csv.Reader) -> F64 {
+fn weight(row: Row) -> F64 {
   has_length = not cell(row, "length").is_empty()
   has_weight = not cell(row, "weight").is_empty()
   if has_length == has_weight { fail invalid(row, "give a length or a weight, and not both") }
@@ -80,10 +82,10 @@ fn weight(row: csv.Reader) -> F64 {
 fn read_by_mark<T: Owned>(
   text: Str,
   columns: [Str],
-  value_of: fn(csv.Reader) -> T fails InvalidInput,
+  value_of: fn(Row) -> T fails InvalidInput,
 ) -> Map<Text, T> {
   var values = Map<Text, T>()
-  each_row(text, columns, row => {
+  each_row(text, columns, [], row => {
     name = mark_name(row, "mark")
     if values.has(name) { fail invalid(row, "{name} is listed twice") }
     values[name] = value_of(row)
@@ -92,41 +94,63 @@ fn read_by_mark<T: Owned>(
   values
 }
 
-fn each_row(text: Str, columns: [Str], handle: fn(csv.Reader) fails InvalidInput) {
-  {
-    var reader = csv.named_reader(text, ',')
-    reader.rename_columns(name => unicode.trim(name).lower_ascii())
-    for column in columns {
-      if not reader.names.any(name => name == column) {
-        fail InvalidInput { line: 1, message: "the header has no column called {column}" }
-      }
-    }
+// The header is the first row that isn't empty. It has to have each of the `required` columns.
+fn each_row(text: Str, required: [Str], optional: [Str], handle: fn(Row) fails InvalidInput) {
+  var reader = csv.reader(text, ',')
+  header: List<Text> = if next_row(edit reader) {
+    reader.row.map(name => unicode.trim(name).lower_ascii())
+  } else {
+    []
+  }
 
-    while reader.next() {
-      // A spreadsheet writes an empty row as a line of commas.
-      if not reader.row.all(each => each.is_blank()) { handle(reader) }
+  for column in required {
+    if not header.any(name => name == column) {
+      fail InvalidInput { line: reader.line, message: "the header has no column called {column}" }
     }
-  } catch csv.ParseError(e) {
-    fail InvalidInput { line: e.line, message: "{e.kind.message()}" }
+  }
+
+  for column in required + optional {
+    if header.count(name => name == column) > 1 { fail malformed(reader.line, :duplicate_column) }
+  }
+
+  while next_row(edit reader) {
+    if reader.row.size != header.size { fail malformed(reader.line, :wrong_cell_count) }
+    handle(Row { header, cells: reader.row, line: reader.line })
   }
 }
 
-// A column that the file doesn't have reads as blank.
-fn cell(row: csv.Reader, column: Str) -> Text { unicode.trim(row.get(column) else "") }
+// Skips empty rows, which a spreadsheet writes as lines of commas. Returns false at the end.
+fn next_row(edit reader: csv.Reader) -> Bool {
+  while (reader.next() catch e { fail malformed(e.line, e.kind) }) {
+    if not reader.row.all(each => each.is_blank()) { return true }
+  }
 
-fn mark_name(row: csv.Reader, column: Str) -> Text {
+  false
+}
+
+fn malformed(line: Size, kind: csv.ErrorKind) -> InvalidInput {
+  InvalidInput { line, message: "{kind.message()}" }
+}
+
+// A column that the file doesn't have reads as blank.
+fn cell(row: Row, column: Str) -> Text {
+  at = row.header.find_where(name => name == column) else return ""
+  unicode.trim(row.cells[at])
+}
+
+fn mark_name(row: Row, column: Str) -> Text {
   name = cell(row, column)
   if name.is_empty() { fail invalid(row, "{column} is blank") }
   name
 }
 
-fn number(row: csv.Reader, column: Str) -> F64 {
+fn number(row: Row, column: Str) -> F64 {
   value = cell(row, column).to_float() else fail invalid(row, "{column} isn't a number")
   if value.abs() > max_magnitude { fail invalid(row, "{column} is beyond 1e12") }
   value
 }
 
-fn positive_number(row: csv.Reader, column: Str) -> F64 {
+fn positive_number(row: Row, column: Str) -> F64 {
   value = number(row, column)
   if value < min_magnitude {
     fail invalid(row, "{column} has to be positive, and at least 1e-12")
@@ -135,6 +159,4 @@ fn positive_number(row: csv.Reader, column: Str) -> F64 {
   value
 }
 
-fn invalid(row: csv.Reader, message: Str) -> InvalidInput {
-  InvalidInput { line: row.line, message }
-}
+fn invalid(row: Row, message: Str) -> InvalidInput { InvalidInput { line: row.line, message } }

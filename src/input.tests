@@ -68,6 +68,9 @@ test "columns that aren't used may share a name, and those that are may not" {
   expect benchmarks_outcome("mark,note,height,Note\nA,brass,1,1987\n") == "accepted"
   expect benchmarks_outcome("mark,height, , \nA,1,,\n") == "accepted"
   expect benchmarks_outcome("mark,height,Height\nA,1,2\n") == "1: two columns have the same name"
+  expect outcome(() => {
+    _ = read_network("from,to,difference,length,length\nA,B,1,2,3\n", Map())
+  }) == "1: two columns have the same name"
 }
 
 test "the header may come after empty rows, and a mistake in it has its own line" {
