@@ -124,6 +124,16 @@ test "a network with unreached parts is refused, and their marks are named" with
   })
 }
 
+test "a name with a comma isn't mistaken for two marks in a refusal" with scenarios {
+  with_tool(() => {
+    write_file("apart.csv", loop_observations + "\"B, C\",R,1,1\n")
+    expect run_command("apart.csv fixed.csv") == CommandResult {
+      exit_code: 1,
+      stderr: "helmert: no benchmark reaches these marks: \"B, C\", R\n",
+    }
+  })
+}
+
 test "a refusal names all of a large part" with scenarios {
   with_tool(() => {
     rows = List.filled_by(999, i => "P{i},P{i + 1},1,1\n").join("")
