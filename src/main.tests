@@ -1,4 +1,5 @@
 // These tests run the real main on a simulated machine.
+import csv
 import server/scenarios { CommandResult, run_command, start_command, write_file }
 import ./model
 import ./samples { Layout, SampleMark, Survey }
@@ -198,6 +199,46 @@ test "any refusal has a line for each part that a walk finds no benchmark in" (
     } else {
       expect outcome == CommandResult { exit_code: 1, stderr: expected.join("") }
     }
+  })
+}
+
+type Piece = letter | comma | quote | space
+type Pieces = List<Piece> where it.size <= 4
+
+table piece_text(piece: Piece) -> Str {
+  :letter => "x"
+  :comma  => ","
+  :quote  => "\""
+  :space  => " "
+}
+
+fn csv_text(header: Str, names: [Text], rest: Str) -> Text {
+  "{header}\n" + names.map(name => "\"{name.replace("\"", "\"\"")}\",{rest}\n").join("")
+}
+
+// Reads the rest of the line after `label` as a row of CSV.
+fn names_after(printed: Str, label: Str) -> List<Text> {
+  (_, some(rest)) = printed.cut_text(label) else panic("the label is printed")
+  line = csv.repair(rest.cut('\n').0, ',', csv.Leniency { trim_around_quotes: true })
+  csv.rows(line, ',')[0].map(name => "{name.trim()}")
+}
+
+test "every list of names that's printed reads back as those names" (spellings: [Pieces; 3])
+    with scenarios {
+  spelled = spellings.map(pieces => "{pieces.map(piece => piece_text(piece)).join("").trim()}")
+  names = Set.of(spelled.filter(name => not name.is_empty()) + ["last"]).keys()
+  with_tool(() => {
+    write_file("hub.csv", csv_text("from,to,difference,length", names, "Hub,1,1"))
+    unreached = run_command("hub.csv fixed.csv").stderr
+    expect names_after(unreached, "these marks: ") == [names[0], "Hub"] + names[1..]
+
+    write_file("spurs.csv", csv_text("from,to,difference,length", names, "A,1,1"))
+    write_file("blocks.csv", "mark,block\n")
+    unlisted = run_command("spurs.csv fixed.csv --blocks blocks.csv").stderr
+    expect names_after(unlisted, "aren't listed: ") == names
+
+    write_file("spare.csv", csv_text("mark,height", names + ["A"], "100"))
+    expect names_after(run_command("loop.csv spare.csv").stdout, "not observed  ") == names
   })
 }
 
