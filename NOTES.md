@@ -32,6 +32,7 @@
 - The network's marks are those that the observations name. They're reported in the order of their
   first mention.
 - A name's case matters, and spaces around it don't. A column's name may be in any case.
+- In a list of marks, a name with a comma or a quote in it is quoted, as in CSV.
 - No number may be beyond 1e12, and a length, a weight or `--sigma` has to be at least 1e-12, so
   that the arithmetic can't overflow.
 - These are refused: an observation from a mark to itself, one with both a length and a weight, a

@@ -9,7 +9,7 @@ import ./input { InvalidInput }
 import ./junctions { Junctions }
 import ./network { Network }
 import ./reach
-import ./report { Report }
+import ./report { Report, name_list }
 import ./statistics
 
 // The network that's checked is the one that was read, with the benchmarks that were read.
@@ -121,7 +121,7 @@ fn propose(options: Options, network: Network) -> (Proposal, List<Text>) {
 fn check_listed<T>(file: cli.File, network: Network, listed: Map<Text, T>) {
   missing = network.marks.filter(mark => not mark.is_benchmark() and not listed.has(mark.name))
   if not missing.is_empty() {
-    names = missing.map(mark => mark.name).join(", ")
+    names = name_list(missing.map(mark => mark.name))
     fail Failure {
       cause: :refused,
       messages: ["{file.text()}: these marks aren't listed: {names}"],
@@ -130,7 +130,7 @@ fn check_listed<T>(file: cli.File, network: Network, listed: Map<Text, T>) {
 }
 
 fn unreached_message(names: [Text]) -> Text {
-  "no benchmark reaches these marks: {names.join(", ")}"
+  "no benchmark reaches these marks: {name_list(names)}"
 }
 
 fn run(options: Options) {

@@ -37,7 +37,7 @@ fn Report.summary(self) -> Text {
   ]
 
   if not @unobserved.is_empty() {
-    rows.push(["listed but not observed", @unobserved.join(", ")])
+    rows.push(["listed but not observed", name_list(@unobserved)])
   }
 
   format_table(rows, [])
@@ -121,6 +121,15 @@ fn Report.residuals(self) -> Text {
   }
 
   format_table(rows, [:right, :left, :left, :right, :right, :right, :right, :left])
+}
+
+// A name is quoted where a CSV file would need it, so that it can't pass for several.
+pub fn name_list(names: [Text]) -> Text {
+  quoted: List<Text> = names.map(name => {
+    if name.has(',') or name.has('"') { "\"{name.replace("\"", "\"\"")}\"" } else { name }
+  })
+
+  quoted.join(", ")
 }
 
 fn millimeters(meters: F64) -> Text { fixed(meters * 1000.0, 2) }
