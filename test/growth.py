@@ -10,8 +10,8 @@ import subprocess
 
 SIZE = 100_000
 
-# They take up to twice as long as the chain, and a quadratic step makes that over 20 times.
-MAX_RATIO = 8
+# They take up to 2.5 times as long as the chain. One quadratic step makes that about 40.
+MAX_RATIO = 10
 
 
 def seconds(pairs, block_of):
@@ -30,14 +30,27 @@ def seconds(pairs, block_of):
     return resource.getrusage(resource.RUSAGE_CHILDREN).ru_utime - before
 
 
-def check(title, pairs, block_of):
-    ratio = seconds(pairs, block_of) / chain
-    print(f"{title}: {ratio:.1f} times a chain", flush=True)
-    assert ratio <= MAX_RATIO, title
+def network(neighbors):
+    """Each mark a is observed from its neighbors. No two are joined, so none fills in much."""
+    return [(other, f"a{at}") for at in range(SIZE) for other in neighbors(at)]
 
 
-chain = seconds([(f"a{at}", f"a{at + 1}") for at in range(2 * SIZE)], lambda mark: "all")
+SHAPES = {
+    "a hub": lambda at: ["hub", f"b{at}"],
+    "two hubs": lambda at: ["hub", "other"],
+    "ten hubs": lambda at: [f"hub{at % 10}", f"b{at // 3}"],
+    "a tree": lambda at: [f"b{at // 2}", f"b{at + 1}"],
+}
+DIVISIONS = {
+    "one block": lambda mark: "all",
+    "one block between junctions": lambda mark: "all" if mark[0] == "a" else "",
+    "a block for each mark": lambda mark: mark if mark[0] == "a" else "",
+    "junctions alone": lambda mark: "",
+}
 
-# A line runs from the hub through each mark a to a mark b.
-spokes = [pair for at in range(SIZE) for pair in [("hub", f"a{at}"), (f"a{at}", f"b{at}")]]
-check("lines from a hub to junctions", spokes, lambda mark: "all" if mark[0] == "a" else "")
+chain = seconds(network(lambda at: [f"b{at}", f"b{at + 1}"]), DIVISIONS["one block"])
+for shape, neighbors in SHAPES.items():
+    for division, block_of in DIVISIONS.items():
+        ratio = seconds(network(neighbors), block_of) / chain
+        print(f"{shape} in {division}: {ratio:.1f} times a chain", flush=True)
+        assert ratio <= MAX_RATIO, (shape, division)
