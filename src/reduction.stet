@@ -4,6 +4,8 @@ import math
 import ./equation { Equation, Node, datum }
 import ./ordering
 
+const max_walk = 64
+
 // An equation from a step's node to a later step's.
 data Link { to: Size, weight: F64 = 0.0, moment: F64 = 0.0 }
 
@@ -66,9 +68,26 @@ fn Reduction.add(edit self, equation: Equation) {
 // Returns the step that holds the link between two nodes, and the link's position there.
 fn Reduction.find_link(self, a: Node, b: Node) -> (Size, Size) {
   (first, second) = (min(@step(a), @step(b)), max(@step(a), @step(b)))
-  at = @links[first].partition_point(link => link.to < second)
-  if @links[first][at].to != second { panic("only nodes that an equation joins are looked up") }
-  (first, at)
+  (first, search(@links[first], second))
+}
+
+// Returns the position of the link to step `to`.
+fn search(links: [Link], to: Size) -> Size {
+  at = links.partition_point(link => link.to < to)
+  if links[at].to != to { panic("only nodes that an equation joins are looked up") }
+  at
+}
+
+// The same, for a link that's at `start` or later. It's usually near, and then walking is much the
+// quicker. But a junction may have so many links that walking to each would take quadratic time.
+inline fn search_from(links: [Link], start: Size, to: Size) -> Size {
+  var at = start
+  while links[at].to != to {
+    if at == start + max_walk { return search(links, to) }
+    at += 1
+  }
+
+  at
 }
 
 fn Reduction.step(self, node: Node) -> Size {
@@ -85,7 +104,7 @@ fn eliminate(links: [Link], edit later: [List<Link>], next: Size) {
     edit targets = later[first.to - next]
     var at = 0
     for second in links[index + 1..] {
-      while targets[at].to != second.to { at += 1 }
+      at = search_from(targets, at, second.to)
       targets[at].weight += share * second.weight
       targets[at].moment += share * second.moment - shift * second.weight
       at += 1
@@ -172,7 +191,7 @@ fn Solution.link_cofactors(self, links: [Link]) -> List<F64> {
     known = @cofactors[link.to]
     var at = 0, mean = means[first]
     for second in first + 1..links.size {
-      while targets[at].to != links[second].to { at += 1 }
+      at = search_from(targets, at, links[second].to)
       mean += shares[second] * known[at]
       means[second] += shares[first] * known[at]
       at += 1
