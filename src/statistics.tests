@@ -51,6 +51,23 @@ test "a network that closes exactly has no outliers" {
   expect assessment.residuals.all(each => each.standardized == 0.0 and each.verdict == :passed)
 }
 
+test "a very short line in a loop that misses is flagged with the rest" {
+  // The loop is 20 km long and misses by 30 mm, which is 6.71 of its standard errors.
+  lines = [observe(0, 1, 1.0, 0.1), observe(1, 2, 1.0, 1e7), observe(2, 0, -2.03, 0.1)]
+  assessment = assessed(network_of(3, [(0, 100.0)], lines), 0.001)
+  expect verdicts(assessment) == [:outlier, :outlier, :outlier]
+  expect assessment.residuals.all(
+    each => each.standardized is some(w) and (w - 6.7082).abs() < 1e-4
+  )
+}
+
+test "a long loop's misclosure counts, though each section's share is under a nanometer" {
+  size = 12_000
+  lines = List.filled_by(size, at => observe(at, (at + 1) % size, if at == 0 { 1e-5 } else { 0.0 }))
+  assessment = assessed(network_of(size, [(0, 100.0)], lines))
+  expect is_close(assessment.standard_errors[size / 2], 1e-5 / 2.0)
+}
+
 test "what can't be tested is called unchecked" {
   lone = assessed(repeated([1.0]))
   expect lone.sigma_source == :assumed and is_close(lone.standard_errors[1], 0.001)
