@@ -2,11 +2,12 @@
 """Compares the built program, $PROGRAM, with an undivided solution in exact fractions.
 
 The weights span all that the program accepts, where a solution in floats would be no reference.
-Further networks have their sigma estimated. Their weights go from 1e-6 to 1e6, since beyond that
-the standard errors are known to miss the tolerance, as the top of NOTES.md says.
+If sigma is estimated and they go beyond 1e-6 to 1e6, a standard error can be too large for a float
+to hold it to the tolerance, and then gets a relative one, as the top of NOTES.md says.
 """
 import os
 import random
+import re
 import subprocess
 from fractions import Fraction
 
@@ -49,10 +50,26 @@ def expect_near(printed, exact, tolerance):
     assert abs(float(printed) - exact) <= rounding + tolerance, (seed, printed, float(exact))
 
 
-for seed in range(200):
+def expect_tested(row, residual, redundancy, own_error, limit):
+    """Checks a residual's test. It and its observation's own standard error are in millimeters."""
+    if limit is None or redundancy < 0.999e-9:
+        assert row[6:] == ["-", "unchecked"], (seed, row)
+    elif redundancy > 1.001e-9:
+        standardized = residual and residual / (own_error * redundancy**0.5)
+
+        # An observation that's within a nanometer of what the others say may get a residual of 0.
+        if not (row[6] == "0.00" and abs(residual) < 1.01e-6 * redundancy):
+            expect_near(row[6], standardized, 1e-3 + 1e-5 * abs(standardized))
+        if abs(abs(standardized) - limit) > 0.006:
+            assert row[7] == ("OUTLIER" if abs(standardized) > limit else "ok"), (seed, row)
+
+
+# Whether sigma is given, whether the observations nearly agree, and the weights' powers of ten.
+KINDS = [(True, False, 12), (False, True, 6), (True, True, 6), (True, True, 12), (False, True, 12)]
+
+for seed in range(100 * len(KINDS)):
     rng = random.Random(seed)
-    is_sigma_given = seed < 100
-    decades = 12 if is_sigma_given else 6
+    is_sigma_given, is_realistic, decades = KINDS[seed // 100]
     size = rng.randint(2, 14)
     fixed = {rng.randrange(size): Fraction(rng.randint(-400_000, 9_000_000), 1000) for _ in range(2)}
     pairs = [(rng.randrange(mark), mark) for mark in range(1, size)]
@@ -61,7 +78,7 @@ for seed in range(200):
         (a, b, Fraction(rng.randint(-500_000, 500_000), 1000), any_weight(rng, decades))
         for a, b in pairs
     ]
-    if not is_sigma_given:
+    if is_realistic:
         # As in a real survey, the observations agree to within a few millimeters.
         truth = [fixed.get(mark, Fraction(rng.randint(0, 9_000_000), 1000)) for mark in range(size)]
         observations = [
@@ -89,7 +106,14 @@ for seed in range(200):
         mark = int(row[0])
         expect_near(row[1], heights[mark], 1e-6)
         standard_error = sigma * inverse[mark][mark] ** 0.5
-        expect_near(row[2], standard_error, 1e-6 if is_sigma_given else 1e-3)
+        relative = 1e-6 * standard_error if decades > 6 else 0
+        expect_near(row[2], standard_error, 1e-6 if is_sigma_given else max(1e-3, relative))
+
+    limit = re.search(r"standardized beyond ([0-9.]+)", report)
+    assert (limit is None) == (freedom < 2 and not is_sigma_given), seed
     for row, (a, b, difference, weight) in zip(residuals, observations):
-        expect_near(row[4], 1000 * (heights[b] - heights[a] - difference), 1e-3)
-        expect_near(row[5], 1 - weight * (inverse[a][a] + inverse[b][b] - 2 * inverse[a][b]), 1e-9)
+        residual = 1000 * (heights[b] - heights[a] - difference)
+        redundancy = 1 - weight * (inverse[a][a] + inverse[b][b] - 2 * inverse[a][b])
+        expect_near(row[4], residual, 1e-3)
+        expect_near(row[5], redundancy, 1e-9)
+        expect_tested(row, residual, redundancy, sigma / weight**0.5, limit and float(limit[1]))
