@@ -2,12 +2,9 @@
 
 ## Open questions about the spec
 - **Should a huge standard error have a relative tolerance?** The spec only sets a tolerance for
-  heights. Rule 1 also holds standard errors to 0.001 mm, and the program can miss that if sigma is
-  estimated and the weights are extremely far apart. With weights from 1e-10 to 1e11, one was
-  44743.40 mm whole and 44743.42 mm divided, because a very strong line's residual fell on either
-  side of the nanometer that counts as 0. No miss was found with weights from 1e-6 to 1e6. A 64-bit
-  float can't hold the largest standard errors to 0.001 mm at all, so either the rule or the
-  accepted range of weights has to change.
+  heights. Rule 1 also holds standard errors to 0.001 mm. But if sigma is estimated and the weights
+  go beyond 1e-6 to 1e6, one can be too large for a 64-bit float to hold to that, and it's then only
+  good to a millionth of itself. The alternative is to refuse such weights.
 - **Is a division wrong if an observation crosses from one block to another?** The spec has the
   surveyor supply blocks, but not junctions. So it's accepted, and one end of that observation
   becomes a junction.
@@ -40,7 +37,8 @@
 - An observation between two benchmarks changes no height. It's tested, and adds a degree of freedom.
 - With no redundant observation and no `--sigma`, sigma is taken as 1 mm, and the report says so.
 - Without `--sigma`, it takes two degrees of freedom to test for outliers.
-- A residual under a nanometer is rounding, and counts as 0. That grows for heights over 10 km.
+- An observation that's within a nanometer of what the rest of the network says gets a residual of
+  0, since that's rounding. The nanometer grows for heights over 10 km.
 - The grid just covers the observed marks other than benchmarks. Its block r1c1 has the least x and
   y, and a cell with no marks isn't a block.
 - A block whose marks all become junctions is still reported, with no interior marks.

@@ -83,11 +83,11 @@ Only tested:
     unrounded. The small ones finish in each order of three blocks, and the others in random orders
     of up to 12.
   - Networks of up to 100,000 marks are built from a known answer, and their unrounded heights and
-    adjusted differences have to meet the tolerance, whole and in 9 or 144 blocks. The worst height
-    is off by under a nanometer. Their standard errors are only compared between divisions.
-  - Printed results are compared with exact fractions, for weights from 1e-12 to 1e12, or from 1e-6
-    to 1e6 if sigma is estimated. Beyond that, standard errors can miss the tolerance (see
-    NOTES.md).
+    residuals have to meet the tolerance, whole and in 9 or 144 blocks. The worst height is off by
+    under a nanometer. Their standard errors are only compared between divisions.
+  - Printed results and outlier verdicts are compared with exact fractions, for weights from 1e-12
+    to 1e12. If sigma is estimated and they go beyond 1e-6 to 1e6, a standard error may be off by a
+    millionth of itself (see NOTES.md).
 - **That no task sees part of a block in the junction system.** Simulations check it at each step,
   while the blocks of generated networks race, and while up to seven generated blocks do.
 - The outlier tests, the grid, reading the files and laying out the report. Generated surveys go

@@ -5,13 +5,15 @@ import ./division { Division, Groups, is_only_in }
 import ./equation { Equation, datum, equation_of, node_of }
 import ./junctions { Junctions }
 import ./network { Network, Observation }
+import ./provisional
 import ./reduction { Reduction, Solution, reduce }
 
-// A mark's adjusted height, or an observation's adjusted difference.
+// A mark's adjusted height, or an observation's residual, which is its adjusted difference less the
+// observed one.
 pub data Estimate { value: F64 = 0.0, cofactor: F64 = 0.0 }
 
 // These are in the order of the network's marks and observations.
-pub data Adjustment { heights: List<Estimate>, differences: List<Estimate> }
+pub data Adjustment { heights: List<Estimate>, residuals: List<Estimate> }
 
 // Whether there's a height for each mark, and each benchmark has the one that it was given, to the
 // bit and with no error.
@@ -25,6 +27,36 @@ spec fn keeps_benchmarks(adjustment: Adjustment, network: Network) -> Bool {
 
 // Benchmarks have to reach every mark. Each block's progress is logged.
 pub fn adjust(network: Network, division: Division) -> Adjustment {
+  proved require division.divides(network)
+
+  claim keeps_benchmarks(result, network)
+
+  // The misclosures are adjusted in the division that was given, and each mark gets its own
+  // correction.
+  claim last provisional.heights(given) returned starts
+    and last adjust_in_blocks(reduced, used) returned corrections
+    and identical(given, network)
+    and identical(reduced, provisional.misclosures(network, starts))
+    and identical(used, division)
+    and identical(result.residuals, corrections.residuals)
+    and every at, mark in network.marks {
+      if mark.fixed_height is none {
+        identical(result.heights[at].value, starts[at] + corrections.heights[at].value)
+          and identical(result.heights[at].cofactor, corrections.heights[at].cofactor)
+      }
+    }
+
+  starts = provisional.heights(network)
+  corrections = adjust_in_blocks(provisional.misclosures(network, starts), division)
+  heights = List.filled_by(network.marks.size, at => {
+    Estimate { value, cofactor } = corrections.heights[at]
+    Estimate { value: network.marks[at].fixed_height else (starts[at] + value), cofactor }
+  })
+
+  Adjustment { heights, residuals: corrections.residuals }
+}
+
+fn adjust_in_blocks(network: Network, division: Division) -> Adjustment {
   proved require division.divides(network)
 
   claim keeps_benchmarks(result, network)
@@ -132,9 +164,9 @@ fn recover_blocks(
     })
   }
 
-  claim result.differences.size == network.observations.size
+  claim result.residuals.size == network.observations.size
   claim every index, each in network.observations {
-    identical(result.differences[index], match division.home_of(each) {
+    identical(result.residuals[index], match division.home_of(each) {
       :block(block) => observation_estimate(network, reductions[block].recover(outer), each)
       :junctions => observation_estimate(network, outer, each)
     })
@@ -165,11 +197,11 @@ fn recover_blocks(
       at_junctions.heights,
       recovered.map(part => part.heights),
     ),
-    differences: gathered(
+    residuals: gathered(
       network.observations.size,
       observations,
-      at_junctions.differences,
-      recovered.map(part => part.differences),
+      at_junctions.residuals,
+      recovered.map(part => part.residuals),
     ),
   }
 }
@@ -183,14 +215,14 @@ spec fn are_estimates(
   observations: [Size],
 ) -> Bool {
   part.heights.size == marks.size
-    and part.differences.size == observations.size
+    and part.residuals.size == observations.size
     and (every at, mark in marks {
       identical(part.heights[at], mark_estimate(network, solution, mark))
     })
     and every at, index in observations {
       index < network.observations.size
         and identical(
-          part.differences[at],
+          part.residuals[at],
           observation_estimate(network, solution, network.observations[index]),
         )
     }
@@ -207,7 +239,7 @@ fn estimates(
 
   Adjustment {
     heights: marks.map(mark => mark_estimate(network, solution, mark)),
-    differences: observations.map(
+    residuals: observations.map(
       index => observation_estimate(network, solution, network.observations[index])
     ),
   }
@@ -225,10 +257,10 @@ fn observation_estimate(
   solution: Solution,
   observation: Observation,
 ) -> Estimate {
-  Observation { from, to, .. } = observation
+  Observation { from, to, difference, weight, .. } = observation
   Estimate {
-    value: height_of(network, solution, to) - height_of(network, solution, from),
-    cofactor: solution.cofactor(node_of(network, from), node_of(network, to)),
+    value: height_of(network, solution, to) - height_of(network, solution, from) - difference,
+    cofactor: 1.0 / weight - solution.cofactor(node_of(network, from), node_of(network, to)),
   }
 }
 

@@ -15,11 +15,12 @@ fn expect_undivided(network: Network, adjustment: Adjustment) {
     }
   }
 
-  expect adjustment.differences.size == network.observations.size
+  expect adjustment.residuals.size == network.observations.size
   for index, each in network.observations {
-    difference = adjustment.differences[index]
-    expect is_close(difference.value, expected.heights[each.to] - expected.heights[each.from])
-    expect is_close(difference.cofactor, expected.cofactor(each.from, each.to))
+    residual = adjustment.residuals[index]
+    difference = expected.heights[each.to] - expected.heights[each.from]
+    expect is_close(residual.value, difference - each.difference)
+    expect is_close(residual.cofactor, 1.0 / each.weight - expected.cofactor(each.from, each.to))
   }
 }
 
@@ -80,6 +81,18 @@ test "a mesh gives the undivided solution, with many blocks finishing in any ord
     }
 
     expect_undivided(network, complete(network, division, reductions))
+  }
+}
+
+test "blunders that add up along a route don't cost the heights their precision" {
+  size = 20_000
+  pairs = List.filled_by(size, at => {
+    [observe(at, at + 1, 9999.7, 0.3), observe(at, at + 1, -9999.5, 0.3)]
+  })
+
+  network = network_of(size + 1, [(0, 0.0)], pairs.flat_map(pair => [pair[0], pair[1]]))
+  for at, height in adjust(network, divide(network, division.one_block(network))).heights {
+    expect (height.value - 0.1 * F64(at)).abs() <= 1e-6
   }
 }
 

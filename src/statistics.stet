@@ -37,7 +37,12 @@ pub data Assessment {
 pub fn assess(network: Network, adjustment: Adjustment, given_sigma: F64?) -> Assessment {
   observations = network.observations
   degrees_of_freedom = observations.size - network.marks.count(mark => not mark.is_benchmark())
-  values = residual_values(network, adjustment)
+  redundancies = List.filled_by(
+    observations.size,
+    index => observations[index].weight * adjustment.residuals[index].cofactor,
+  )
+
+  values = residual_values(adjustment, redundancies)
   squares = math.sum_of_pairs(observations, values, (each, value) => each.weight * value * value)
   estimated_sigma: F64? = if degrees_of_freedom > 0 {
     (squares / F64(degrees_of_freedom)).sqrt()
@@ -58,9 +63,8 @@ pub fn assess(network: Network, adjustment: Adjustment, given_sigma: F64?) -> As
   }
 
   residuals = List.filled_by(observations.size, index => {
-    weight = observations[index].weight
-    redundancy = 1.0 - weight * adjustment.differences[index].cofactor
-    judge(values[index], redundancy, sigma / weight.sqrt(), outlier_limit)
+    standard_error = sigma / observations[index].weight.sqrt()
+    judge(values[index], redundancies[index], standard_error, outlier_limit)
   })
 
   Assessment {
@@ -74,14 +78,16 @@ pub fn assess(network: Network, adjustment: Adjustment, given_sigma: F64?) -> As
   }
 }
 
-// What's only the rounding of the heights counts as 0. Otherwise a network that closes exactly
-// would have its sigma estimated from that rounding, and its outliers picked from it.
-fn residual_values(network: Network, adjustment: Adjustment) -> List<F64> {
+// An observation that differs from what the others say only by rounding gets a residual of 0.
+// Otherwise a network that closes exactly would have its sigma estimated from that rounding, and
+// its outliers picked from it. A residual is only the redundancy's share of that difference, so
+// being tiny doesn't make it rounding.
+fn residual_values(adjustment: Adjustment, redundancies: [F64]) -> List<F64> {
   var rounding = 1e-9
   for height in adjustment.heights { rounding = max(rounding, 1e-13 * height.value.abs()) }
-  List.filled_by(network.observations.size, index => {
-    value = adjustment.differences[index].value - network.observations[index].difference
-    if value.abs() < rounding { 0.0 } else { value }
+  List.filled_by(redundancies.size, index => {
+    value = adjustment.residuals[index].value
+    if value.abs() < rounding * max(redundancies[index], min_redundancy) { 0.0 } else { value }
   })
 }
 

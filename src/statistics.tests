@@ -51,6 +51,26 @@ test "a network that closes exactly has no outliers" {
   expect assessment.residuals.all(each => each.standardized == 0.0 and each.verdict == :passed)
 }
 
+type Climb = Int where -500_000 <= it <= 500_000
+type Decade = Int where -12 <= it <= 12
+
+test "any network that closes exactly has no residuals, whatever its weights" (
+  survey: Survey,
+  millimeters: [Climb; 9],
+  decades: [Decade; 7],
+) {
+  shape = survey.network()
+  lines = List.filled_by(shape.observations.size, at => {
+    each = shape.observations[at]
+    difference = F64(millimeters[each.to] - millimeters[each.from]) / 1000.0
+    observe(each.from, each.to, difference, 10.0.powi(decades[at % 7]))
+  })
+
+  benchmarks = [0, 8].map(mark => (mark, F64(8_000_000 + millimeters[mark]) / 1000.0))
+  assessment = assessed(network_of(9, benchmarks, lines))
+  expect assessment.sigma == 0.0 and not verdicts(assessment).has(:outlier)
+}
+
 test "a very short line in a loop that misses is flagged with the rest" {
   // The loop is 20 km long and misses by 30 mm, which is 6.71 of its standard errors.
   lines = [observe(0, 1, 1.0, 0.1), observe(1, 2, 1.0, 1e7), observe(2, 0, -2.03, 0.1)]

@@ -109,9 +109,9 @@ fn check_adjustment(title: Str, answer: Planted, found: Adjustment, whole: Adjus
     limit,
     List.filled_by(heights.size, at => found.heights[at].value - heights[at]),
   )
-  _ = check_within("{title}: difference", limit, List.filled_by(network.observations.size, at => {
+  _ = check_within("{title}: residual", limit, List.filled_by(network.observations.size, at => {
     each = network.observations[at]
-    found.differences[at].value - (heights[each.to] - heights[each.from])
+    found.residuals[at].value - (heights[each.to] - heights[each.from] - each.difference)
   }))
 
   // These are for a sigma of 1 mm.
@@ -119,13 +119,13 @@ fn check_adjustment(title: Str, answer: Planted, found: Adjustment, whole: Adjus
     0.001 * (found.heights[at].cofactor.sqrt() - whole.heights[at].cofactor.sqrt())
   }))
 
-  // The weights times the cofactors add up to the number of unknowns, in any network.
+  // The redundancies add up to the degrees of freedom, in any network.
   shares = List.filled_by(
     network.observations.size,
-    at => network.observations[at].weight * found.differences[at].cofactor,
+    at => network.observations[at].weight * found.residuals[at].cofactor,
   )
-  unknowns = network.marks.count(mark => mark.fixed_height is none)
-  _ = check_within("{title}: total redundancy", 1e-6, [shares.sum() - F64(unknowns)])
+  freedom = network.observations.size - network.marks.count(mark => mark.fixed_height is none)
+  _ = check_within("{title}: total redundancy", 1e-6, [shares.sum() - F64(freedom)])
   Console.print("{title}: {heights.size} heights, within {worst} m")
 }
 
