@@ -63,22 +63,25 @@ Proved, for every run that gets that far:
   joins the interiors of two blocks, and each is given to exactly one block or to the junction
   system. A mark stays in the block that was proposed for it, unless it's a benchmark or one of its
   observations crosses to another block. That same division is the one that's adjusted and reported.
-  Making the proposal from your file or the grid is only tested.
+  Making the proposal from your file or the grid is only tested, and so is that a crossing takes
+  just one of its ends for a junction.
 - **The junction system.** It's always the sum of the equations that have been added to it, to the
-  bit and in the order that they came. A block adds each of its reduced equations once, and only
-  then is called finished, and nothing else adds any. What's solved is that sum, with the
-  observations between junctions. That one block's additions can't be interrupted by another task
-  rests on an atomic block, which a proof can't see, so it's only tested.
+  bit and in the order that they came. A block's task adds each of its reduced equations once, and
+  only then is the block called finished, and nothing else adds any. What's solved is that sum, with
+  the observations between junctions. Here and in a block, there are as many equations as there are
+  observations that aren't between two benchmarks. That one block's additions can't be interrupted
+  by another task rests on an atomic block, which a proof can't see, so it's only tested.
 - **Benchmarks.** A mark is a benchmark just if it was read as one. The adjustment gives it the
   height that was read, to the bit, and no error of its own. Reading that number and printing it are
   only tested.
-- **Nothing is left blank.** Every mark and every observation gets its own estimate, from the
-  solution of its own block or of the junction system, and the report is made from those. That these
-  solutions are right is only tested.
+- **Nothing is left blank.** Every mark and every observation gets an estimate from the solution of
+  its own block or of the junction system, and the report is made from those. A run that adjusts a
+  network only succeeds if the report was written. That the solutions are right, and that the right
+  numbers are read from them, is only tested.
 
 Only tested:
 - **The arithmetic, and so the tolerance.** No proof says that an observation becomes the right
-  equation, or that reducing, solving and recovering are right.
+  misclosure or equation, or that reducing, solving and recovering are right.
   - Generated networks of 9 and of 120 marks are compared with a dense undivided solution,
     unrounded. The small ones finish in each order of three blocks, and the others in random orders
     of up to 12.
@@ -94,4 +97,5 @@ Only tested:
   through the whole command, and each printed height, residual and refusal is compared with a
   model's.
 
-Checked on every run: each block was added exactly once before the junction system is solved.
+Checked on every run: each block was added exactly once before the junction system is solved. The
+check is proved to come first.

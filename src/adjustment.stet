@@ -108,7 +108,17 @@ fn reduce_block(network: Network, division: Division, block: Size) -> Reduction 
   )
 }
 
+spec fn has_unknown(network: Network, observation: Size) -> Bool {
+  network.observations.get(observation) is some(each)
+    and each.from != each.to
+    and (network.marks[each.from].fixed_height is none
+      or network.marks[each.to].fixed_height is none)
+}
+
 fn equations_of(network: Network, observations: [Size]) -> List<Equation> {
+  // Each observation gives one equation, unless it's between two benchmarks.
+  claim result.size == observations.count(index => has_unknown(network, index))
+
   observations.filter_map(index => equation_of(network, network.observations[index]))
 }
 
@@ -116,6 +126,13 @@ fn equations_of(network: Network, observations: [Size]) -> List<Equation> {
 // recovers each block.
 fn complete(network: Network, division: Division, reductions: [Reduction]) -> Adjustment {
   proved require division.divides(network)
+
+  // The junction system isn't read until it's known to have each block once.
+  claim before Junctions.equations() {
+    last Junctions.finished_blocks returned finished
+      and finished.size == division.block_names.size
+      and every block in 0..finished.size { finished.has(block) }
+  }
 
   // What's solved is the blocks' sum and the observations that no block has, and nothing else.
   claim before reduce(equations, _) {

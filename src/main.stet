@@ -25,6 +25,13 @@ claim before adjustment.adjust(adjusted, _) {
   last reach.check(checked) returned _ and identical(checked, adjusted)
 }
 
+// What's divided is the proposal that the options asked for.
+claim before division.divide(divided, followed) {
+  last propose(_, given) returned (proposal, _)
+    and identical(given, divided)
+    and identical(proposal, followed)
+}
+
 // The division that's adjusted is the one that was made of that network.
 claim before adjustment.adjust(adjusted, used) {
   last division.divide(divided, _) returned made
@@ -139,6 +146,9 @@ fn run(options: Options) {
     fails Failure { cause: :refused, messages }
       and messages == refusal.parts.map(names => unreached_message(names))
   }
+
+  // A run only succeeds if all of the report was written.
+  claim if succeeds { io.write_stdout returned _ }
 
   benchmarks = read_file(options.benchmarks, input.read_benchmarks)
   network = read_file(options.observations, text => input.read_network(text, benchmarks))
