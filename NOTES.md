@@ -11,6 +11,14 @@
 - **Is a mark that's listed but never observed "a part that no benchmark reaches"?** It's taken not
   to be, so that an office can use its whole list of benchmarks or coordinates. The report names
   each such mark, and leaves it out.
+- **Should names that only look alike be one mark?** Names are compared exactly, but for the spaces
+  around them. So an ü typed as one character and as two, or a name with an invisible character in
+  it, makes two marks that print alike. `--blocks` and `--grid` refuse the one that isn't listed,
+  but an undivided run doesn't. The alternative is to merge such names, or to refuse them.
+- **Should a division that leaves a block thousands of junctions be refused?** It's followed, though
+  that block's reduced equations are dense. With 2,000 junctions that takes 8 to 22 s, where the
+  undivided network takes under a second, and twice as many take eight times as long. The
+  alternative is a limit, or a warning.
 - **What's an outlier, and what scales the standard errors?** The spec doesn't say. The standard
   error of unit weight is estimated from the residuals unless the surveyor gives it, and each
   residual is tested at a significance of 0.1%.

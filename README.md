@@ -6,7 +6,7 @@ reports every mark's height and standard error, and every residual, with outlier
 
 **The heights agree with a single undivided solution to within 0.001 mm,** however the marks are
 divided and whatever order the blocks finish in. If a height or a difference is over 10 km, that
-becomes one part in 10^10 of the largest.
+becomes one part in 10^10 of the largest. They're printed to 0.01 mm, a benchmark's too.
 
 ## Running it
 
@@ -50,7 +50,8 @@ refused, 2 for a wrong option or a file that can't be read, and 3 if the report 
 
 On four cores, a square mesh of 96,000 observations takes about a second, and one of 870,000 takes
 30 to 60 s, mostly in the junction system, which one core solves. Long lines between nodal marks are
-much quicker: 860,000 observations take 3 s.
+much quicker: 860,000 observations take 3 s. Keep each block's junctions to its border, since its time grows
+with the cube of their number.
 
 ## What's proved, and what's tested
 

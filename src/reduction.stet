@@ -4,6 +4,7 @@ import math
 import ./equation { Equation, Node, datum }
 import ./ordering
 
+// How many links `search_from` walks past before it turns to a binary search.
 const max_walk = 64
 
 // An equation from a step's node to a later step's.
