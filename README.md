@@ -34,6 +34,10 @@ The files are CSV with a header. Columns may be in any order, and others are ign
 The last two have to list every mark but the benchmarks, which are always junctions. Where an
 observation crosses between blocks, one of its ends becomes a junction too.
 
+**Names are compared exactly,** but for the spaces around them, so beware of look-alikes. An ü typed
+as one character and as two, or a name with an invisible character in it, makes two marks that print
+alike. `--blocks` and `--grid` refuse the one that isn't listed, but an undivided run doesn't.
+
 It exits with 0 if the network was adjusted, even with outliers. It exits with 1 if the data is
 refused, 2 for a wrong option or a file that can't be read, and 3 if the report can't be written.
 

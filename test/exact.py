@@ -3,7 +3,7 @@
 
 The weights span all that the program accepts, where a solution in floats would be no reference.
 If sigma is estimated and they go beyond 1e-6 to 1e6, a standard error can be too large for a float
-to hold it to the tolerance, and then gets a relative one, as the top of NOTES.md says.
+to hold it to the tolerance, and then gets a relative one, as rule 1 of NOTES.md says.
 """
 import os
 import random
