@@ -4,13 +4,13 @@ import io
 import system
 import ./adjustment
 import ./division { Proposal }
+import ./fit { Fit }
 import ./grid
 import ./input { InvalidInput }
 import ./junctions { Junctions }
 import ./network { Network }
 import ./reach
 import ./report { Report, name_list }
-import ./statistics
 
 // The network that's checked is the one that was read, with the benchmarks that were read.
 claim before reach.check(checked) {
@@ -45,19 +45,7 @@ claim never uses Junctions.add except [junctions.add_block]
 claim never uses Junctions.mark_finished except [junctions.add_block]
 
 // The report is of the network and the division that were adjusted, and of what that gave.
-claim before Report.text(shown) {
-  last adjustment.adjust(adjusted, used) returned found
-    and identical(shown.network, adjusted)
-    and identical(shown.division, used)
-    and identical(shown.adjustment, found)
-}
-
-claim before Report.text(shown) {
-  last statistics.assess(assessed, found, _) returned assessment
-    and identical(shown.network, assessed)
-    and identical(shown.adjustment, found)
-    and identical(shown.assessment, assessment)
-}
+claim before Report.text(shown) { last Fit.new returned made and identical(shown.fit, made) }
 
 // Apart from the help, that report is all that goes to standard output.
 claim before io.write_stdout(printed) { last Report.text returned text and printed == text }
@@ -158,11 +146,10 @@ fn run(options: Options) {
 
   (proposal, listed) = propose(options, network)
   divided = division.divide(network, proposal)
-  adjusted = adjustment.adjust(network, divided)
-  assessment = statistics.assess(network, adjusted, options.sigma.map(sigma => sigma / 1000.0))
   observed = Set.of(network.marks.map(mark => mark.name))
   unobserved = Set.of(benchmarks.keys() + listed).difference(observed).keys()
-  text = Report { network, division: divided, adjustment: adjusted, assessment, unobserved }.text()
+  whole = Fit(network, divided, options.sigma.map(sigma => sigma / 1000.0))
+  text = Report { fit: whole, unobserved }.text()
   io.write_stdout(text) catch e {
     fail Failure { cause: :output_lost, messages: ["the report is incomplete: {e.unquoted()}"] }
   }

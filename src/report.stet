@@ -1,15 +1,9 @@
 // The report that the surveyor reads.
 import unicode { format_table }
-import ./adjustment { Adjustment }
-import ./division { Division }
-import ./network { Network }
-import ./statistics { Assessment }
+import ./fit { Fit }
 
 pub data Report {
-  network: Network,
-  division: Division,
-  adjustment: Adjustment,
-  assessment: Assessment,
+  fit: Fit,
   unobserved: List<Text>,  // Marks that the other files list, and no observation names.
 }
 
@@ -25,13 +19,13 @@ pub fn Report.text(self) -> Text {
 }
 
 fn Report.summary(self) -> Text {
-  benchmarks = @network.marks.count(mark => mark.is_benchmark())
+  benchmarks = @fit.network.marks.count(mark => mark.is_benchmark())
   var rows: List<List<Text>> = [
-    ["marks", "{@network.marks.size}"],
+    ["marks", "{@fit.network.marks.size}"],
     ["benchmarks", "{benchmarks}"],
-    ["other junctions", "{@division.marks.junctions.size - benchmarks}"],
-    ["observations", "{@network.observations.size}"],
-    ["degrees of freedom", "{@assessment.degrees_of_freedom}"],
+    ["other junctions", "{@fit.division.marks.junctions.size - benchmarks}"],
+    ["observations", "{@fit.network.observations.size}"],
+    ["degrees of freedom", "{@fit.assessment.degrees_of_freedom}"],
     ["sigma of unit weight", @sigma()],
     ["outliers", @outliers()],
   ]
@@ -44,8 +38,8 @@ fn Report.summary(self) -> Text {
 }
 
 fn Report.sigma(self) -> Text {
-  used = "{millimeters(@assessment.sigma)} mm"
-  match (@assessment.sigma_source, @assessment.estimated_sigma) {
+  used = "{millimeters(@fit.assessment.sigma)} mm"
+  match (@fit.assessment.sigma_source, @fit.assessment.estimated_sigma) {
     (:given, some(estimate)) => "{used}, as given (the residuals say {millimeters(estimate)} mm)"
     (:given, none) => "{used}, as given"
     (:estimated, _) => "{used}, estimated from the residuals"
@@ -55,27 +49,27 @@ fn Report.sigma(self) -> Text {
 
 // A blunder also enlarges the residuals around it, so this says which one to look at first.
 fn Report.outliers(self) -> Text {
-  residuals = @assessment.residuals
-  limit =
-    @assessment.outlier_limit else return "not tested, which takes --sigma or 2 degrees of freedom"
+  residuals = @fit.assessment.residuals
+  limit = @fit.assessment.outlier_limit
+    else return "not tested, which takes --sigma or 2 degrees of freedom"
   flagged = List.filled_by(residuals.size, at => at).filter(at => residuals[at].verdict is :outlier)
   found = "{flagged.size} standardized beyond {fixed(limit, 2)}"
   worst = flagged.max_by(at => {
     rounded(residuals[at].standardized else panic("an outlier was tested"), 2).abs()
   }) else return found
 
-  "{found}, the worst on line {@network.observations[worst].line}"
+  "{found}, the worst on line {@fit.network.observations[worst].line}"
 }
 
 fn Report.blocks(self) -> Text {
   var rows: List<List<Text>> = [["block", "interior marks", "observations", "outliers"]]
-  for block, name in @division.block_names {
-    observations = @division.observations.by_block[block]
+  for block, name in @fit.division.block_names {
+    observations = @fit.division.observations.by_block[block]
     rows.push([
       name,
-      "{@division.marks.by_block[block].size}",
+      "{@fit.division.marks.by_block[block].size}",
       "{observations.size}",
-      "{observations.count(index => @assessment.residuals[index].verdict is :outlier)}",
+      "{observations.count(index => @fit.assessment.residuals[index].verdict is :outlier)}",
     ])
   }
 
@@ -84,14 +78,14 @@ fn Report.blocks(self) -> Text {
 
 fn Report.heights(self) -> Text {
   var rows: List<List<Text>> = [["mark", "height (m)", "std error (mm)", "role"]]
-  for at, mark in @network.marks {
-    role: Text = match @division.homes[at] {
-      :block(block) => "block {@division.block_names[block]}"
+  for at, mark in @fit.network.marks {
+    role: Text = match @fit.division.homes[at] {
+      :block(block) => "block {@fit.division.block_names[block]}"
       :junctions => if mark.is_benchmark() { "benchmark" } else { "junction" }
     }
 
-    height = fixed(@adjustment.heights[at].value, 5)
-    rows.push([mark.name, height, millimeters(@assessment.standard_errors[at]), role])
+    height = fixed(@fit.adjustment.heights[at].value, 5)
+    rows.push([mark.name, height, millimeters(@fit.assessment.standard_errors[at]), role])
   }
 
   format_table(rows, [:left, :right, :right, :left])
@@ -102,12 +96,12 @@ fn Report.residuals(self) -> Text {
     ["line", "from", "to", "observed (m)", "residual (mm)", "redundancy", "standardized", "test"],
   ]
 
-  for at, observation in @network.observations {
-    residual = @assessment.residuals[at]
+  for at, observation in @fit.network.observations {
+    residual = @fit.assessment.residuals[at]
     rows.push([
       "{observation.line}",
-      @network.marks[observation.from].name,
-      @network.marks[observation.to].name,
+      @fit.network.marks[observation.from].name,
+      @fit.network.marks[observation.to].name,
       fixed(observation.difference, 5),
       millimeters(residual.value),
       fixed(residual.redundancy, 3),
