@@ -57,3 +57,39 @@ fn inverted(take matrix: List<List<F64>>) -> List<List<F64>> {
 
   matrix
 }
+
+// The marks that a walk from the benchmarks gets to.
+pub fn walked(network: Network) -> Set<Size> {
+  var found = Set<Size>()
+  for at, mark in network.marks {
+    if mark.fixed_height is not none { found.add(at) }
+  }
+
+  for _ in network.marks {
+    for each in network.observations {
+      if found.has(each.from) or found.has(each.to) { found.extend([each.from, each.to]) }
+    }
+  }
+
+  found
+}
+
+pub fn without(network: Network, lines: [Size]) -> Network {
+  Network { ..network, observations: network.observations.filter(each => not lines.has(each.line)) }
+}
+
+// Whether some mark has no route to a benchmark but by this line.
+pub fn is_only_route(network: Network, line: Size) -> Bool {
+  walked(without(network, [line])).size < walked(network).size
+}
+
+// `lines` are those of the rejected observations and the suspects.
+pub fn is_doubtful(network: Network, lines: [Size], mark: Size) -> Bool {
+  if network.marks[mark].fixed_height is none {
+    return not walked(without(network, lines)).has(mark)
+  }
+
+  own = network.observations.filter(each => each.from == mark or each.to == mark)
+  own.all(each => lines.has(each.line))
+    and network.marks.count(each => each.fixed_height is not none) != 1
+}

@@ -7,7 +7,7 @@ pub data Unreached { parts: List<List<Text>> }
 
 // `group` has a flag for each mark. It's cut off if it has no benchmark, and no observation leads
 // out of it.
-spec fn is_cut_off(network: Network, group: [Bool]) -> Bool {
+pub spec fn is_cut_off(network: Network, group: [Bool]) -> Bool {
   group.size == network.marks.size
     and (every mark in 0..group.size {
       if group[mark] { network.marks[mark].fixed_height is none }
@@ -146,7 +146,7 @@ fn parts(network: Network) -> List<Size> {
 }
 
 // Returns a flag for each mark.
-fn unreached(network: Network) -> List<Bool> {
+pub fn unreached(network: Network) -> List<Bool> {
   // A flagged mark has no route to a benchmark, and every such mark is flagged.
   claim is_cut_off(network, result)
   claim every group: List<Bool> {

@@ -6,7 +6,7 @@ import ./network { Mark, Network, Observation }
 pub const mark_count = 9
 pub type SampleMark = Int where 0 <= it < mark_count
 
-// The marks are called M0, M1 and so on.
+// The marks are called M0, M1 and so on. The observations are on the lines below a header.
 pub fn network_of(
   size: Size,
   benchmarks: [(Int, F64)],
@@ -14,6 +14,7 @@ pub fn network_of(
 ) -> Network {
   var marks = List.filled_by(size, mark => Mark { name: "M{mark}" })
   for (mark, height) in benchmarks { marks[mark].fixed_height = height }
+  for at, edit each in observations { each.line = at + 2 }
   Network { marks, observations }
 }
 
