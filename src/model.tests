@@ -93,3 +93,31 @@ pub fn is_doubtful(network: Network, lines: [Size], mark: Size) -> Bool {
   own.all(each => lines.has(each.line))
     and network.marks.count(each => each.fixed_height is not none) != 1
 }
+
+pub data Rejected { line: Size, standardized: F64, suspects: List<Size> }
+
+// Rejects as the surveyor would by hand, until there's nothing left to reject. Sigma is given, and
+// so Baarda's limit is 3.29.
+pub fn rejected(whole: Network, sigma: F64, limit: F64) -> List<Rejected> {
+  var network = copy whole, found = List<Rejected>()
+  loop {
+    solved = undivided(network)
+    beyond = network.observations.filter_map(each => {
+      cofactor = 1.0 / each.weight - solved.cofactor(each.from, each.to)
+      if cofactor * each.weight < 1e-9 { return none }
+      residual = solved.heights[each.to] - solved.heights[each.from] - each.difference
+      standardized = residual / (sigma * cofactor.sqrt())
+      if standardized.abs() > max(limit, 3.2905267) { (each.line, standardized) } else { none }
+    })
+
+    largest = beyond.map(each => each.1.abs()).max() else return found
+    (line, standardized) = beyond.first_where(each => largest - each.1.abs() <= largest / 1e6)
+      else panic("the largest ties with itself")
+    rest = without(network, [line])
+    suspects = rest.observations
+      .map(each => each.line)
+      .filter(other => is_only_route(rest, other) and not is_only_route(network, other))
+    found.push(Rejected { line, standardized, suspects })
+    network = rest
+  }
+}

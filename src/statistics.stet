@@ -34,6 +34,10 @@ pub data Assessment {
   residuals: List<Residual>,
 }
 
+pub fn Assessment.given_sigma(self) -> F64? {
+  if @sigma_source is :given { @sigma } else { none }
+}
+
 pub fn assess(network: Network, adjustment: Adjustment, given_sigma: F64?) -> Assessment {
   observations = network.observations
   degrees_of_freedom = observations.size - network.marks.count(mark => not mark.is_benchmark())

@@ -1,0 +1,60 @@
+// Rejects blunders one at a time, adjusting the rest again after each. An observation is known by
+// its line here, since its position changes as others go.
+import ./choice
+import ./division { Proposal }
+import ./doubt
+import ./fit { Fit }
+import ./network { Network, Observation }
+import ./reach
+
+pub data Policy { limit: F64, max_count: Int }
+
+pub data Rejection {
+  observation: Observation,
+  standardized: F64,     // As it was when rejected.
+  suspects: List<Size>,  // The lines that this made the only route from some mark, ascending.
+}
+
+pub data Rejections {
+  in_order: List<Rejection>,
+  has_more: Bool,           // Whether the maximum left one that would go next.
+  is_doubtful: List<Bool>,  // A flag for each mark.
+}
+
+// Returns the fit of the kept observations, and what was rejected. Each rejection is logged.
+pub fn reject_blunders(take whole: Fit, policy: Policy) -> (Fit, Rejections) {
+  var kept = whole, rejected = List<Rejection>()
+  var only_routes = Set.of(doubt.only_routes(kept.network))
+  var next = choice.next_to_reject(kept, policy.limit)
+  while rejected.size < policy.max_count and next is some(at) {
+    observation = kept.network.observations[at]
+    standardized = kept.assessment.residuals[at].standardized else panic("an outlier was tested")
+    Log.line("rejected line {observation.line}")
+    kept = refit_without(kept, at)
+    suspects = doubt.only_routes(kept.network).filter(line => not only_routes.has(line))
+    only_routes.extend(suspects)
+    rejected.push(Rejection { observation, standardized, suspects })
+    next = choice.next_to_reject(kept, policy.limit)
+  }
+
+  is_doubtful = doubt.doubtful_marks(trusted(kept.network, rejected))
+  (kept, Rejections { in_order: rejected, has_more: next is not none, is_doubtful })
+}
+
+// Every mark keeps its home, even a junction that only this observation called for.
+fn refit_without(before: Fit, at: Size) -> Fit {
+  Network { marks, observations } = before.network
+  rest = Network { marks, observations: observations[..at] + observations[at + 1..] }
+
+  // A mark's only route has no redundancy, so it's unchecked and can't be an outlier.
+  if reach.unreached(rest).has(true) { panic("an outlier isn't a mark's only route") }
+
+  proposal = Proposal { block_names: before.division.block_names, homes: before.division.homes }
+  Fit(rest, division.divide(rest, proposal), before.assessment.given_sigma())
+}
+
+// Returns the kept observations that aren't suspects.
+fn trusted(kept: Network, rejected: [Rejection]) -> Network {
+  suspects = Set.of(rejected.flat_map(each => each.suspects))
+  Network { ..kept, observations: kept.observations.filter(each => not suspects.has(each.line)) }
+}

@@ -1,0 +1,77 @@
+import ./model
+import ./samples { Layout, Survey, is_close, network_of, observe }
+
+fn rejections_of(network: Network, sigma: F64?, limit: F64, max_count: Int = 100) -> Rejections {
+  whole = Fit(network, division.divide(network, division.one_block(network)), sigma)
+  reject_blunders(whole, Policy { limit, max_count }).1
+}
+
+fn lines_of(rejections: Rejections) -> List<Size> {
+  rejections.in_order.map(each => each.observation.line)
+}
+
+// Both marks are benchmarks, so with a sigma of 1 mm each standardized residual is its own miss.
+fn missing_by(millimeters: [F64]) -> Network {
+  network_of(2, [(0, 0.0), (1, 0.0)], millimeters.map(miss => observe(0, 1, miss / 1000.0)))
+}
+
+test "only an outlier that's beyond the limit goes, the largest first" {
+  network = missing_by([3.2, 4.0, -9.0, 6.0])
+  expect lines_of(rejections_of(network, 0.001, 0.0)) == [4, 5, 3]
+  expect lines_of(rejections_of(network, 0.001, 5.0)) == [4, 5]
+  expect lines_of(rejections_of(network, 0.001, 1e12)) == []
+}
+
+test "within a millionth of the largest, the earliest goes" {
+  expect lines_of(rejections_of(missing_by([9.999991, -10.0]), 0.001, 0.0)) == [2, 3]
+  expect lines_of(rejections_of(missing_by([9.999989, -10.0]), 0.001, 0.0)) == [3, 2]
+
+  // A tie is with the largest, and not with another that ties. It has to be beyond the limit too.
+  expect lines_of(rejections_of(missing_by([9.999984, 9.999992, 10.0]), 0.001, 0.0)) == [3, 4, 2]
+  expect lines_of(rejections_of(missing_by([9.999996, 10.000004]), 0.001, 10.0)) == [3]
+}
+
+test "the maximum only says there's more if another would go" {
+  (max_count, count, has_more) = each((1, 1, true), (2, 2, false), (3, 2, false))
+  rejections = rejections_of(missing_by([4.0, 9.0, 6.0]), 0.001, 5.0, max_count)
+  expect rejections.in_order.size == count and rejections.has_more == has_more
+}
+
+test "an estimated sigma is worked out afresh, which uncovers a smaller blunder" {
+  network = missing_by([1.0, -1.0, 50.0, 1.0, 9000.0, -1.0])
+  expect lines_of(rejections_of(network, none, 0.0)) == [6, 4]
+}
+
+test "every observation can be rejected, if all are between benchmarks" {
+  rejections = rejections_of(missing_by([5.0, 6.0]), 0.001, 0.0)
+  expect lines_of(rejections) == [3, 2] and rejections.is_doubtful == [true, true]
+}
+
+type MaxCount = Int where 1 <= it <= 30
+
+test "any network loses what the model's does, and the rest is adjusted in the same division" (
+  survey: Survey,
+  layout: Layout,
+  max_count: MaxCount,
+) {
+  (network, sigma, limit) = (survey.network(), 0.7071, 4.321)
+  divided = division.divide(network, layout.proposal())
+  (kept, rejections) = reject_blunders(Fit(network, divided, sigma), Policy { limit, max_count })
+  all = model.rejected(network, sigma, limit)
+  expected = all.first_items(max_count)
+  expect lines_of(rejections) == expected.map(each => each.line)
+  expect rejections.has_more == (all.size > max_count)
+  for at, each in rejections.in_order {
+    expect is_close(each.standardized, expected[at].standardized)
+    expect each.suspects == expected[at].suspects
+  }
+
+  rest = model.without(network, lines_of(rejections))
+  expect kept.network == rest and kept.division.homes == divided.homes
+  expect model.walked(rest).size == network.marks.size
+  distrusted = expected.flat_map(each => each.suspects + [each.line])
+  for mark, height in model.undivided(rest).heights {
+    expect is_close(kept.adjustment.heights[mark].value, height)
+    expect rejections.is_doubtful[mark] == model.is_doubtful(network, distrusted, mark)
+  }
+}
