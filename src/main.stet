@@ -10,6 +10,7 @@ import ./input { InvalidInput }
 import ./junctions { Junctions }
 import ./network { Network }
 import ./reach
+import ./rejection { Policy, Rejections }
 import ./report { Report, name_list }
 
 // The network that's checked is the one that was read, with the benchmarks that were read.
@@ -59,11 +60,18 @@ data Options {
   grid: cli.File?,         // CSV of mark, x and y, to divide the marks along a grid
   cells: grid.Cells?,      // rows and columns of the grid (default: by the number of marks)
   sigma: Sigma?,           // standard error of 1 km or of weight 1, in mm (default: estimate it)
+  reject: Limit?,          // reject outliers standardized beyond this, one at a time
+  max_rejected: Count?,    // stop after this many rejections (default: 100)
 }
   where blocks is none or grid is none, "give --blocks or --grid, and not both",
-    cells is none or grid is not none, "--cells needs --grid"
+    cells is none or grid is not none, "--cells needs --grid",
+    max_rejected is none or reject is not none, "--max-rejected needs --reject"
 
 type Sigma = F64 where 1e-12 <= it <= 1e12, "has to be from 1e-12 to 1e12"
+type Limit = F64 where 0.0 <= it <= 1e12, "has to be from 0 to 1e12"
+type Count = Int where it >= 1, "has to be at least 1"
+
+const default_max_rejected = 100
 
 Options is cli.Cli {
   observations as "OBSERVATIONS",
@@ -71,7 +79,9 @@ Options is cli.Cli {
   blocks as "--blocks FILE",
   grid as "--grid FILE",
   cells as "--cells N",
-  sigma as "--sigma MM"
+  sigma as "--sigma MM",
+  reject as "--reject LIMIT",
+  max_rejected as "--max-rejected N"
 }
 
 table Cause   | exit_code: u8 {
@@ -128,6 +138,13 @@ fn unreached_message(names: [Text]) -> Text {
   "no benchmark reaches these marks: {name_list(names)}"
 }
 
+fn apply_rejection(options: Options, take whole: Fit) -> (Fit, Rejections?) {
+  limit = options.reject else return (whole, none)
+  policy = Policy { limit, max_count: options.max_rejected else default_max_rejected }
+  (kept, rejections) = rejection.reject_blunders(whole, policy)
+  (kept, rejections)
+}
+
 fn run(options: Options) {
   // The surveyor is told of each part that the check names.
   claim every reach.check(_) failed refusal {
@@ -149,7 +166,8 @@ fn run(options: Options) {
   observed = Set.of(network.marks.map(mark => mark.name))
   unobserved = Set.of(benchmarks.keys() + listed).difference(observed).keys()
   whole = Fit(network, divided, options.sigma.map(sigma => sigma / 1000.0))
-  text = Report { fit: whole, unobserved }.text()
+  (kept, rejections) = apply_rejection(options, whole)
+  text = Report { fit: kept, rejections, unobserved }.text()
   io.write_stdout(text) catch e {
     fail Failure { cause: :output_lost, messages: ["the report is incomplete: {e.unquoted()}"] }
   }

@@ -1,7 +1,7 @@
 // Rejects blunders one at a time, adjusting the rest again after each. An observation is known by
 // its line here, since its position changes as others go.
 import ./choice
-import ./division { Proposal }
+import ./division { Division, Proposal }
 import ./doubt
 import ./fit { Fit }
 import ./network { Network, Observation }
@@ -44,12 +44,13 @@ pub fn reject_blunders(take whole: Fit, policy: Policy) -> (Fit, Rejections) {
 // Every mark keeps its home, even a junction that only this observation called for.
 fn refit_without(before: Fit, at: Size) -> Fit {
   Network { marks, observations } = before.network
-  rest = Network { marks, observations: observations[..at] + observations[at + 1..] }
+  rest = Network { marks: copy marks, observations: observations[..at] + observations[at + 1..] }
 
   // A mark's only route has no redundancy, so it's unchecked and can't be an outlier.
   if reach.unreached(rest).has(true) { panic("an outlier isn't a mark's only route") }
 
-  proposal = Proposal { block_names: before.division.block_names, homes: before.division.homes }
+  Division { block_names, homes, .. } = before.division
+  proposal = Proposal { block_names: copy block_names, homes: copy homes }
   Fit(rest, division.divide(rest, proposal), before.assessment.given_sigma())
 }
 

@@ -1,20 +1,20 @@
 // The report that the surveyor reads.
 import unicode { format_table }
 import ./fit { Fit }
+import ./network { Observation }
+import ./rejection { Rejection, Rejections }
 
 pub data Report {
-  fit: Fit,
-  unobserved: List<Text>,  // Marks that the other files list, and no observation names.
+  fit: Fit,                 // This is of the kept observations.
+  rejections: Rejections?,  // It's none unless rejecting was asked for.
+  unobserved: List<Text>,   // Marks that the other files list, and no observation names.
 }
 
 pub fn Report.text(self) -> Text {
-  sections: List<Text> = [
-    "Summary\n{@summary()}",
-    "Blocks\n{@blocks()}",
-    "Heights\n{@heights()}",
-    "Residuals\n{@residuals()}",
-  ]
-
+  var sections: List<Text> = ["Summary\n{@summary()}", "Blocks\n{@blocks()}"]
+  if @rejections is some(rejections) { sections.push("Rejected\n{@rejected(rejections)}") }
+  sections.push("Heights\n{@heights()}")
+  sections.push("Residuals\n{@residuals()}")
   sections.join("\n")
 }
 
@@ -29,6 +29,12 @@ fn Report.summary(self) -> Text {
     ["sigma of unit weight", @sigma()],
     ["outliers", @outliers()],
   ]
+
+  if @rejections is some(rejections) {
+    stopped = if rejections.has_more { ", stopped with more to reject" } else { "" }
+    rows.push(["rejected", "{rejections.in_order.size}{stopped}"])
+    rows.push(["doubtful marks", "{rejections.is_doubtful.count(flag => flag)}"])
+  }
 
   if not @unobserved.is_empty() {
     rows.push(["listed but not observed", name_list(@unobserved)])
@@ -76,6 +82,18 @@ fn Report.blocks(self) -> Text {
   format_table(rows, [:left, :right, :right, :right])
 }
 
+fn Report.rejected(self, rejections: Rejections) -> Text {
+  var rows: List<List<Text>> = [observation_columns + ["standardized", "suspects"]]
+  heights = @fit.adjustment.heights
+  for Rejection { observation, standardized, suspects } in rejections.in_order {
+    adjusted = heights[observation.to].value - heights[observation.from].value
+    cells = @observation_cells(observation, adjusted - observation.difference)
+    rows.push(cells + [fixed(standardized, 2), line_ranges(suspects)])
+  }
+
+  format_table(rows, [:right, :left, :left, :right, :right, :right, :left])
+}
+
 fn Report.heights(self) -> Text {
   var rows: List<List<Text>> = [["mark", "height (m)", "std error (mm)", "role"]]
   for at, mark in @fit.network.marks {
@@ -88,33 +106,68 @@ fn Report.heights(self) -> Text {
     rows.push([mark.name, height, millimeters(@fit.assessment.standard_errors[at]), role])
   }
 
-  format_table(rows, [:left, :right, :right, :left])
+  if @rejections is some(rejections) {
+    rows[0].push("doubt")
+    for at, is_doubtful in rejections.is_doubtful {
+      rows[at + 1].push(if is_doubtful { "DOUBTFUL" } else { "-" })
+    }
+  }
+
+  format_table(rows, [:left, :right, :right, :left, :left])
 }
 
 fn Report.residuals(self) -> Text {
-  var rows: List<List<Text>> = [
-    ["line", "from", "to", "observed (m)", "residual (mm)", "redundancy", "standardized", "test"],
-  ]
-
+  var rows: List<List<Text>> = [observation_columns + ["redundancy", "standardized", "test"]]
   for at, observation in @fit.network.observations {
     residual = @fit.assessment.residuals[at]
-    rows.push([
-      "{observation.line}",
-      @fit.network.marks[observation.from].name,
-      @fit.network.marks[observation.to].name,
-      fixed(observation.difference, 5),
-      millimeters(residual.value),
-      fixed(residual.redundancy, 3),
-      if residual.standardized is some(standardized) { fixed(standardized, 2) } else { "-" },
-      match residual.verdict {
-        :passed => "ok"
-        :outlier => "OUTLIER"
-        :unchecked => "unchecked"
-      },
-    ])
+    rows.push(
+      @observation_cells(observation, residual.value) + [
+        fixed(residual.redundancy, 3),
+        if residual.standardized is some(standardized) { fixed(standardized, 2) } else { "-" },
+        match residual.verdict {
+          :passed => "ok"
+          :outlier => "OUTLIER"
+          :unchecked => "unchecked"
+        },
+      ]
+    )
   }
 
   format_table(rows, [:right, :left, :left, :right, :right, :right, :right, :left])
+}
+
+const observation_columns: List<Text> = ["line", "from", "to", "observed (m)", "residual (mm)"]
+
+fn Report.observation_cells(self, observation: Observation, residual: F64) -> List<Text> {
+  [
+    "{observation.line}",
+    @fit.network.marks[observation.from].name,
+    @fit.network.marks[observation.to].name,
+    fixed(observation.difference, 5),
+    millimeters(residual),
+  ]
+}
+
+// `lines` have to be ascending.
+fn line_ranges(lines: [Size]) -> Text {
+  var ranges = List<(Size, Size)>()
+  for line in lines {
+    if edit ranges.last() is some(range) and range.1 + 1 == line {
+      range.1 = line
+    } else {
+      ranges.push((line, line))
+    }
+  }
+
+  if ranges.is_empty() { return "-" }
+  ranges.map(((first, last)) => if first == last { "{first}" } else { "{first}-{last}" }).join(", ")
+}
+
+test line_ranges {
+  []              => "-"
+  [3]             => "3"
+  [5, 6, 7, 9]    => "5-7, 9"
+  [2, 4, 5, 7, 8] => "2, 4-5, 7-8"
 }
 
 // A name is quoted where a CSV file would need it, so that it can't pass for several.
