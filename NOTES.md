@@ -53,6 +53,7 @@ None.
 - `--reject` takes the largest OUTLIER whose standardized residual is beyond the limit, in size.
   Those within one part in a million of it tie with it, and the earliest line goes. An estimated
   sigma and its test are worked out afresh each time, and a rejected observation never comes back.
+- A standardized residual that's within one part in a billion of that limit isn't beyond it.
 - Each rejection takes about as long as one adjustment, and the progress messages name its line.
 - With `--reject`, the report is of the kept observations, counts included. Line numbers, blocks,
   marks, their order and their roles are as without it, even for a benchmark with none kept.

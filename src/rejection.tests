@@ -22,6 +22,22 @@ test "only an outlier that's beyond the limit goes, the largest first" {
   expect lines_of(rejections_of(network, 0.001, 1e12)) == []
 }
 
+type Meters = Int where 0 <= it <= 4000
+
+test "a residual that's exactly the limit isn't beyond it" (meters: Meters) {
+  // The loop is 4 km long and misses by 10 mm, which is 5 of its standard errors.
+  rise = F64(meters)
+  lines = [
+    observe(0, 1, rise + 0.11),
+    observe(1, 2, 0.2),
+    observe(2, 3, -0.3),
+    observe(3, 0, -rise),
+  ]
+  network = network_of(4, [(0, 100.0)], lines)
+  expect lines_of(rejections_of(network, 0.001, 5.0)) == []
+  expect lines_of(rejections_of(network, 0.001, 4.9999999)) == [2]
+}
+
 test "within a millionth of the largest, the earliest goes" {
   expect lines_of(rejections_of(missing_by([9.999991, -10.0]), 0.001, 0.0)) == [2, 3]
   expect lines_of(rejections_of(missing_by([9.999989, -10.0]), 0.001, 0.0)) == [3, 2]
