@@ -55,6 +55,8 @@ None.
   sigma and its test are worked out afresh each time, and a rejected observation never comes back.
 - A standardized residual that's within one part in a billion of that limit isn't beyond it.
 - Each rejection takes about as long as one adjustment, and the progress messages name its line.
+- If rounding could change what's rejected next, that's settled by adjusting undivided. The progress
+  messages say so, and that rejection takes a few times as long.
 - With `--reject`, the report is of the kept observations, counts included. Line numbers, blocks,
   marks, their order and their roles are as without it, even for a benchmark with none kept.
 - A benchmark that's listed but never observed doesn't count as a second one in rule 9.

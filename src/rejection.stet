@@ -1,6 +1,6 @@
 // Rejects blunders one at a time, adjusting the rest again after each. An observation is known by
 // its line here, since its position changes as others go.
-import ./choice
+import ./choice { Choice }
 import ./division { Division, Proposal }
 import ./doubt
 import ./fit { Fit }
@@ -26,11 +26,10 @@ pub fn reject_blunders(take whole: Fit, policy: Policy) -> (Fit, Rejections) {
   var kept = whole, rejected = List<Rejection>()
   var only_routes = Set.of(doubt.only_routes(kept.network))
   var next = choice.next_to_reject(kept, policy.limit)
-  while rejected.size < policy.max_count and next is some(at) {
-    observation = kept.network.observations[at]
-    standardized = kept.assessment.residuals[at].standardized else panic("an outlier was tested")
+  while rejected.size < policy.max_count and next is some(Choice { position, standardized }) {
+    observation = kept.network.observations[position]
     Log.line("rejected line {observation.line}")
-    kept = refit_without(kept, at)
+    kept = refit_without(kept, position)
     suspects = doubt.only_routes(kept.network).filter(line => not only_routes.has(line))
     only_routes.extend(suspects)
     rejected.push(Rejection { observation, standardized, suspects })

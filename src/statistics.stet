@@ -12,7 +12,7 @@ const normal_limit = 3.2905267314919
 const assumed_sigma = 0.001
 
 // An observation with less redundancy than this is the only route between its marks, or as good as.
-const min_redundancy = 1e-9
+pub const min_redundancy = 1e-9
 
 pub type SigmaSource = given | estimated | assumed
 pub type Verdict = passed | outlier | unchecked
@@ -87,12 +87,18 @@ pub fn assess(network: Network, adjustment: Adjustment, given_sigma: F64?) -> As
 // its outliers picked from it. A residual is only the redundancy's share of that difference, so
 // being tiny doesn't make it rounding.
 fn residual_values(adjustment: Adjustment, redundancies: [F64]) -> List<F64> {
-  var rounding = 1e-9
-  for height in adjustment.heights { rounding = max(rounding, 1e-13 * height.value.abs()) }
+  rounding = negligible_length(adjustment)
   List.filled_by(redundancies.size, index => {
     value = adjustment.residuals[index].value
     if value.abs() < rounding * max(redundancies[index], min_redundancy) { 0.0 } else { value }
   })
+}
+
+// This is a nanometer, or more if the heights are too large to hold one.
+pub fn negligible_length(adjustment: Adjustment) -> F64 {
+  var length = 1e-9
+  for height in adjustment.heights { length = max(length, 1e-13 * height.value.abs()) }
+  length
 }
 
 // `standard_error` is the observation's own, before the adjustment.
