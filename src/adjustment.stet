@@ -56,6 +56,17 @@ pub fn adjust(network: Network, division: Division) -> Adjustment {
   Adjustment { heights, residuals: corrections.residuals }
 }
 
+// Works out the residuals again, from corrections to the heights that were found. The first ones
+// may be meters, which can leave a very short line's residual with only four digits. These are
+// tiny.
+pub fn refine(network: Network, division: Division, found: Adjustment) -> Adjustment {
+  proved require division.divides(network)
+
+  starts = found.heights.map(height => height.value)
+  corrections = adjust_in_blocks(provisional.misclosures(network, starts), division)
+  Adjustment { ..found, residuals: corrections.residuals }
+}
+
 fn adjust_in_blocks(network: Network, division: Division) -> Adjustment {
   proved require division.divides(network)
 

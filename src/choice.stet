@@ -1,4 +1,5 @@
 // Chooses the observation to reject next, in a way that doesn't depend on the division.
+import ./adjustment
 import ./division
 import ./fit { Fit }
 import ./provisional
@@ -21,6 +22,7 @@ pub data Choice { position: Size, standardized: F64 }
 //
 // The last bits of a fit vary with the division, and with the order that the blocks finish in. If
 // they could change the choice, it's made from an undivided fit, whose bits are always the same.
+// That one is refined too, so that rounding doesn't break a true tie.
 pub fn next_to_reject(fitted: Fit, limit: F64) -> Choice? {
   outlier_limit = try fitted.assessment.outlier_limit
   floor = max(outlier_limit, limit * (1.0 + limit_margin))
@@ -29,7 +31,8 @@ pub fn next_to_reject(fitted: Fit, limit: F64) -> Choice? {
   Log.line("a close call on what to reject: adjusting undivided to settle it")
   network = fitted.network
   one_block = division.divide(network, division.one_block(network))
-  choose(Fit(network, one_block, fitted.assessment.given_sigma()).assessment, floor)
+  undivided = adjustment.refine(network, one_block, adjustment.adjust(network, one_block))
+  choose(statistics.assess(network, undivided, fitted.assessment.given_sigma()), floor)
 }
 
 fn choose(assessment: Assessment, floor: F64) -> Choice? {
@@ -58,15 +61,15 @@ fn is_clear(fitted: Fit, floor: F64) -> Bool {
 
 // Returns none if the observations are so precise that it matters which residuals are taken for 0.
 fn spans_of(fitted: Fit) -> List<Span>? {
-  Fit { network, adjustment, assessment, .. } = fitted
+  Fit { network, adjustment: found, assessment, .. } = fitted
   own_errors = network.observations.map(each => assessment.sigma / each.weight.sqrt())
-  negligible = statistics.negligible_length(adjustment)
+  negligible = statistics.negligible_length(found)
   if own_errors.any(error => error < 100.0 * negligible) { return none }
 
   var largest = 0.0
   for each in assessment.residuals { largest = max(largest, each.value.abs()) }
   for at, start in provisional.heights(network) {
-    largest = max(largest, (adjustment.heights[at].value - start).abs())
+    largest = max(largest, (found.heights[at].value - start).abs())
   }
 
   List.filled_by(own_errors.size, at => {

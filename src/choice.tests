@@ -33,6 +33,17 @@ test "a line whose redundancy is right at the cutoff gets one answer in every di
   expect next_to_reject(divided, 4.0) is some(found) and next_to_reject(whole, 4.0) == found
 }
 
+type Centimeters = Int where 1000 <= it <= 9000
+
+test "a very short section ties with the rest of its loop, beyond a weak line that's far off" (
+  miss: Centimeters,
+) {
+  weak = [observe(0, 1, F64(miss) / 100.0, 1e-6), observe(0, 1, 0.0, 1e-6)]
+  ring = [observe(2, 3, 1.0, 1e6), observe(1, 2, 1.0, 0.01), observe(3, 1, -2.9, 1e6)]
+  network = network_of(4, [(0, 100.0)], ring[..] + weak)
+  expect next_to_reject(fit_of(network, division.one_block(network), 0.001), 0.0)?.position == 0
+}
+
 type Decade = Int where -6 <= it <= 6
 
 fn weighted(survey: Survey, decades: [Decade; 7]) -> Network {
