@@ -3,10 +3,12 @@
 
 Each is adjusted undivided and along grids, and the reports have to agree. The heights are also put
 back into the normal equations, and compared with the true ones that the observations came from.
+Then some are given blunders, for --reject to find.
 """
 import math
 import os
 import random
+import resource
 import subprocess
 import sys
 import time
@@ -62,7 +64,8 @@ def expect_same(rows, expected):
         assert "." in a and abs(int(a.replace(".", "")) - int(b.replace(".", ""))) == 1, (a, b)
 
 
-def check(title, pairs):
+def write_survey(pairs):
+    """Writes the files, and returns the true heights, the benchmarks and the observations."""
     rng = random.Random(1)
     points = sorted({point for pair in pairs for point in pair})
     truth = {name(point): round(rng.uniform(0, 4000), 5) for point in points}
@@ -76,8 +79,12 @@ def check(title, pairs):
     write_csv("benchmarks.csv", ["mark", "height"], [[mark, truth[mark]] for mark in sorted(fixed)])
     write_csv("xy.csv", ["mark", "x", "y"], [[name(point), *point] for point in points])
     write_csv("observations.csv", ["from", "to", "difference", "length"], observations)
+    return truth, fixed, observations
 
-    title = f"{title} of {len(points)} marks and {len(pairs)} observations"
+
+def check(title, pairs):
+    truth, fixed, observations = write_survey(pairs)
+    title = f"{title} of {len(truth)} marks and {len(pairs)} observations"
     heights, residuals = adjust(title, [])
     for options in [[], ["--cells", "30"]]:
         divided_heights, divided_residuals = adjust(title, ["--grid", "xy.csv"] + options)
@@ -103,8 +110,54 @@ def check(title, pairs):
     assert abs(float(residuals[blunder][-2])) == max(abs(float(row[-2])) for row in residuals)
 
 
-# An argument multiplies each network's width, for timing larger ones by hand.
+def timed_run(options):
+    """Returns the rows of each section after the summary, the log, and the processor time."""
+    before = resource.getrusage(resource.RUSAGE_CHILDREN).ru_utime
+    command = [os.environ["PROGRAM"], "observations.csv", "benchmarks.csv", "--grid", "xy.csv"]
+    run = subprocess.run(command + options, capture_output=True, text=True, check=True)
+    sections = [[row.split() for row in each.splitlines()[2:]] for each in run.stdout.split("\n\n")]
+    return sections[1:], run.stderr, resource.getrusage(resource.RUSAGE_CHILDREN).ru_utime - before
+
+
+def check_rejecting(title, pairs, count):
+    """Twenty blunders are found, and the report is the one that deleting those lines gives."""
+    truth, _, observations = write_survey(pairs)
+    rng = random.Random(2)
+    blunders = {at + 2 for at in rng.sample(range(len(pairs)), 20)}
+    for line in blunders:
+        observations[line - 2][2] += rng.choice([-1, 1]) * rng.uniform(0.2, 1)
+    header = ["from", "to", "difference", "length"]
+    write_csv("observations.csv", header, observations)
+    (_, rejected, heights, residuals), log, seconds = timed_run(["--reject", "5"])
+
+    # Each blunder is rejected, or is a suspect.
+    found = []
+    for row in rejected:
+        ranges = [word.strip(",").split("-") for word in [row[0]] + row[6:] if word != "-"]
+        found += [n for n in blunders if any(int(ends[0]) <= n <= int(ends[-1]) for ends in ranges)]
+    assert len(rejected) == count and sorted(found) == sorted(blunders), (len(rejected), found)
+    for mark, height, mm, *_, doubt in heights:
+        assert doubt == "DOUBTFUL" or abs(float(height) - truth[mark]) <= 5.5 * float(mm) / 1000
+
+    # Blank rows keep the line numbers.
+    for row in rejected:
+        observations[int(row[0]) - 2] = []
+    write_csv("observations.csv", header, observations)
+    (_, plain_heights, plain_residuals), _, plain_seconds = timed_run([])
+    expect_same(residuals, plain_residuals)
+    expect_same(sorted(row[:3] for row in heights), sorted(row[:3] for row in plain_heights))
+
+    ratio = seconds / (count + 1) / plain_seconds
+    print(f"{title} of {len(pairs)} observations: each rejection takes {ratio:.1f} of a plain run")
+    assert "close call" not in log and ratio <= 3
+
+
+# An argument multiplies the first three networks' widths, for timing larger ones by hand.
 scale = int(sys.argv[1]) if len(sys.argv) > 1 else 1
 check("a city", mesh(220 * scale, 1))
 check("a country", mesh(40 * scale, 30))
 check("a hub", hub(220 * scale))
+check_rejecting("a city", mesh(155, 1), 20)
+
+# Two of these blunders are in lines that meet, and look like blunders in that mark's other two.
+check_rejecting("a country", mesh(30, 28), 21)
