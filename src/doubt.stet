@@ -32,11 +32,30 @@ pub fn only_routes(network: Network) -> List<Size> {
   lines
 }
 
+// Whether `flags` has just the doubtful marks, if only the observations of `trusted` may be used.
+pub spec fn are_doubtful(trusted: Network, flags: [Bool]) -> Bool {
+  flags.size == trusted.marks.size and every at, mark in trusted.marks {
+    flags[at]
+      == if mark.fixed_height is none {
+        any group: List<Bool> { reach.is_cut_off(trusted, group) and group[at] }
+      } else {
+        trusted.marks.count(each => each.fixed_height is not none) > 1
+          and every each in trusted.observations { each.from != at and each.to != at }
+      }
+  }
+}
+
 // Returns a flag for each mark. `trusted` has the observations that are neither rejected nor
 // suspects.
 pub fn doubtful_marks(trusted: Network) -> List<Bool> {
+  claim are_doubtful(trusted, result)
+
   var is_observed = List.filled(trusted.marks.size, false)
-  for each in trusted.observations {
+  for at, each in trusted.observations {
+    invariant every mark, flag in is_observed {
+      flag == any done in trusted.observations[..at] { done.from == mark or done.to == mark }
+    }
+
     is_observed[each.from] = true
     is_observed[each.to] = true
   }

@@ -2,6 +2,7 @@
 import ./adjustment { Adjustment }
 import ./division { Division }
 import ./network { Network }
+import ./reach
 import ./statistics { Assessment }
 
 // Only `Fit.new` makes one, and other modules can't change it, so its parts belong together.
@@ -11,10 +12,11 @@ pub type Fit {
   pub readonly adjustment: Adjustment,
   pub readonly assessment: Assessment,
 }
+  claim reach.is_reached(@network) and @division.divides(@network)
 
-// Benchmarks have to reach every mark. `sigma` is in meters, and is estimated if it's none.
+// `sigma` is in meters, and is estimated if it's none.
 pub fn Fit.new(take network: Network, take division: Division, sigma: F64?) -> Fit {
-  proved require division.divides(network)
+  proved require reach.is_reached(network), division.divides(network)
 
   claim identical(result.network, network) and identical(result.division, division)
   claim last adjustment.adjust(adjusted, used) returned found

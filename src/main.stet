@@ -22,15 +22,32 @@ claim before reach.check(checked) {
 }
 
 // Nothing is adjusted until benchmarks are known to reach all of it.
-claim before adjustment.adjust(adjusted, _) {
-  last reach.check(checked) returned _ and identical(checked, adjusted)
+claim before adjustment.adjust(adjusted, _) { reach.is_reached(adjusted) }
+
+// The blocks and the roles that are reported are those of the whole network, divided by the
+// proposal that the options asked for.
+claim before Report.text(shown) {
+  last input.read_network returned network
+    and last propose(_, given) returned (proposal, _)
+    and identical(given, network)
+    and rejection.has_same_homes(shown.fit.division, division.divide(network, proposal))
 }
 
-// What's divided is the proposal that the options asked for.
-claim before division.divide(divided, followed) {
-  last propose(_, given) returned (proposal, _)
-    and identical(given, divided)
-    and identical(proposal, followed)
+// The report has each observation that was read exactly once, as kept or as rejected.
+claim before Report.text(shown) {
+  last input.read_network returned network and match shown.rejections {
+    some(rejections) => rejection.accounts_for(network, shown.fit.network, rejections.in_order)
+    none => identical(shown.fit.network, network)
+  }
+}
+
+// What it says is rejected and doubtful is what was found, untouched.
+claim before Report.text(shown) {
+  if shown.rejections is some(listed) {
+    last rejection.reject_blunders returned (kept, found)
+      and identical(kept, shown.fit)
+      and identical(found, listed)
+  }
 }
 
 // The division that's adjusted is the one that was made of that network.

@@ -15,6 +15,13 @@ pub spec fn is_cut_off(network: Network, group: [Bool]) -> Bool {
     and every each in network.observations { group[each.from] == group[each.to] }
 }
 
+// Whether every mark has a route to a benchmark.
+pub spec fn is_reached(network: Network) -> Bool {
+  every group: List<Bool> {
+    if is_cut_off(network, group) { not group.has(true) }
+  }
+}
+
 spec fn is_ascending(marks: [Size]) -> Bool {
   every later in 0..marks.size {
     every earlier in 0..later { marks[earlier] < marks[later] }
@@ -64,12 +71,7 @@ spec fn are_names_of(names: [Text], network: Network, marks: [Size]) -> Bool {
 }
 
 pub fn check(network: Network) {
-  claim if succeeds {
-    every group: List<Bool> {
-      if is_cut_off(network, group) { not group.has(true) }
-    }
-  }
-
+  claim if succeeds { is_reached(network) }
   claim if fails {
     any group: List<Bool> { is_cut_off(network, group) and group.has(true) }
   }

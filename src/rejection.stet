@@ -21,12 +21,32 @@ pub data Rejections {
   is_doubtful: List<Bool>,  // A flag for each mark.
 }
 
+// Whether each observation of `whole` is either kept or rejected, once, and the marks are the same.
+pub spec fn accounts_for(whole: Network, kept: Network, rejected: [Rejection]) -> Bool {
+  identical(kept.marks, whole.marks) and every observation: Observation {
+    kept.observations.count(each => identical(each, observation))
+        + rejected.count(each => identical(each.observation, observation))
+      == whole.observations.count(each => identical(each, observation))
+  }
+}
+
+pub spec fn has_same_homes(a: Division, b: Division) -> Bool {
+  a.block_names == b.block_names and a.homes == b.homes
+}
+
 // Returns the fit of the kept observations, and what was rejected. Each rejection is logged.
 pub fn reject_blunders(take whole: Fit, policy: Policy) -> (Fit, Rejections) {
+  claim accounts_for(whole.network, result.0.network, result.1.in_order)
+  claim has_same_homes(result.0.division, whole.division)
+  claim doubt.are_doubtful(trusted(result.0.network, result.1.in_order), result.1.is_doubtful)
+
   var kept = whole, rejected = List<Rejection>()
   var only_routes = Set.of(doubt.only_routes(kept.network))
   var next = choice.next_to_reject(kept, policy.limit)
   while rejected.size < policy.max_count and next is some(Choice { position, standardized }) {
+    invariant accounts_for((old whole).network, kept.network, rejected)
+    invariant has_same_homes(kept.division, (old whole).division)
+
     observation = kept.network.observations[position]
     Log.line("rejected line {observation.line}")
     kept = refit_without(kept, position)
@@ -42,6 +62,15 @@ pub fn reject_blunders(take whole: Fit, policy: Policy) -> (Fit, Rejections) {
 
 // Every mark keeps its home, even a junction that only this observation called for.
 fn refit_without(before: Fit, at: Size) -> Fit {
+  require at < before.network.observations.size
+
+  claim identical(result.network.marks, before.network.marks)
+  claim identical(
+    result.network.observations,
+    before.network.observations[..at] + before.network.observations[at + 1..],
+  )
+  claim has_same_homes(result.division, before.division)
+
   Network { marks, observations } = before.network
   rest = Network { marks: copy marks, observations: observations[..at] + observations[at + 1..] }
 
@@ -55,6 +84,11 @@ fn refit_without(before: Fit, at: Size) -> Fit {
 
 // Returns the kept observations that aren't suspects.
 fn trusted(kept: Network, rejected: [Rejection]) -> Network {
+  claim identical(result.marks, kept.marks)
+  claim identical(result.observations, kept.observations.filter(observation => {
+    not rejected.any(each => each.suspects.has(observation.line))
+  }))
+
   suspects = Set.of(rejected.flat_map(each => each.suspects))
   Network { ..kept, observations: kept.observations.filter(each => not suspects.has(each.line)) }
 }
