@@ -14,7 +14,7 @@ const limit_margin = 1e-9
 
 // A generous bound on the rounding in a redundancy, and in a residual as a share of the largest
 // correction. It's thousands of times a float's own.
-const precision = 1e-12
+pub const precision = 1e-12
 
 pub data Choice { position: Size, standardized: F64 }
 

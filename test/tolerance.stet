@@ -5,8 +5,10 @@
 // does cancel. So each loop gets a flow, and the observations are worked out from those.
 import random
 import /src/adjustment { Adjustment }
+import /src/choice
 import /src/division { Home, Proposal }
 import /src/network { Mark, Network, Observation }
+import /src/provisional
 
 const tolerance = 1e-6
 
@@ -129,6 +131,29 @@ fn check_adjustment(title: Str, answer: Planted, found: Adjustment, whole: Adjus
   Console.print("{title}: {heights.size} heights, within {worst} m")
 }
 
+// --reject only trusts a division's choice because they all agree this closely.
+fn check_precision(title: Str, network: Network, found: Adjustment, whole: Adjustment) {
+  var largest = 0.0
+  for each in whole.residuals { largest = max(largest, each.value.abs()) }
+  for at, start in provisional.heights(network) {
+    largest = max(largest, (whole.heights[at].value - start).abs())
+  }
+
+  size = network.observations.size
+  residual = check_within(
+    "{title}: residual's share",
+    choice.precision,
+    List.filled_by(size, at => {
+      (found.residuals[at].value - whole.residuals[at].value) / largest
+    }),
+  )
+  redundancy = check_within("{title}: redundancy", choice.precision, List.filled_by(size, at => {
+    network.observations[at].weight * (found.residuals[at].cofactor - whole.residuals[at].cofactor)
+  }))
+
+  Console.print("{title}: as undivided, to {max(residual, redundancy)}")
+}
+
 fn main() {
   var rng = random.new(1)
   for shape in [
@@ -146,6 +171,7 @@ fn main() {
       proposal = tiles(answer.places, (shape.side - 1) * shape.sections + 1, cells, edit rng)
       found = adjustment.adjust(network, division.divide(network, proposal))
       check_adjustment("{shape.title}, in {cells * cells} blocks", answer, found, whole)
+      check_precision("{shape.title}, in {cells * cells} blocks", network, found, whole)
     }
   }
 }
