@@ -2,7 +2,8 @@
 
 Adjusts a leveling network by least squares. It splits the network into blocks, reduces them in
 parallel to their junction marks, solves the junction system, and recovers each block's heights. It
-reports every mark's height and standard error, and every residual, with outliers flagged.
+reports every mark's height and standard error, and every residual, with outliers flagged. It can
+also reject blunders, adjust without them, and say what to level again.
 
 **The heights agree with a single undivided solution to within 0.001 mm,** however the marks are
 divided and whatever order the blocks finish in. If a height or a difference is over 10 km, that
@@ -18,6 +19,9 @@ becomes one part in 10^10 of the largest. They're printed to 0.01 mm, a benchmar
     # Along a 2 by 2 grid, for leveling that's known to be good to 1 mm over a kilometer
     out/helmert examples/observations.csv examples/benchmarks.csv \
       --grid examples/coordinates.csv --cells 2 --sigma 1
+
+    # Without the blunders
+    out/helmert examples/observations.csv examples/benchmarks.csv --sigma 1 --reject 0
 
 With neither `--blocks` nor `--grid`, the network is one block. The report goes to standard output,
 and each block's progress to standard error. The example has a blunder of 30 mm on line 13.
@@ -49,7 +53,7 @@ refused, 2 for a wrong option or a file that can't be read, and 3 if the report 
   of a blunder that would show in it.
 - **OUTLIER** marks a residual that a good observation would reach one time in 1,000, by Baarda's
   test with `--sigma`, and by Pope's without. It still counts in the adjustment. A blunder can get
-  its neighbors flagged, or hide a smaller one, so deal with the worst and run it again.
+  its neighbors flagged, or hide a smaller one, so deal with the worst first, as `--reject` does.
 - **unchecked** marks one that can't be tested, such as the only line to a mark.
 
 On four cores, a square mesh of 96,000 observations takes about a second, and one of 870,000 takes
@@ -57,19 +61,43 @@ On four cores, a square mesh of 96,000 observations takes about a second, and on
 much quicker: 860,000 observations take 3 s. Keep each block's junctions to its border, since its time grows
 with the cube of their number.
 
+## Rejecting blunders
+
+`--reject LIMIT` rejects the largest OUTLIER whose standardized residual is beyond LIMIT, adjusts
+without it, and repeats until there's none. Of those that tie, the earliest line goes. **Use 0 for a
+small network, and 5 for tens of thousands of observations,** where 0 would lose good ones. LIMIT
+may be up to 1e12. It stops after 100 rejections, or `--max-rejected N`, and still exits with 0. The
+summary then says if there's more to reject.
+
+The report is of the kept observations, and tells you what to level again:
+- **Rejected** lists what went, in order. Each has its residual from the final heights, and its
+  standardized residual as it was when rejected.
+- **Suspects** are the kept lines that a rejection left as the only route from some mark to the
+  benchmarks. Along a line of sections the data can't say which is wrong, so level these again too.
+- **DOUBTFUL** marks a height that may be off by the whole blunder, since every route from it to a
+  benchmark uses a rejected line or a suspect. A benchmark is doubtful if all its observations are
+  rejected or suspects, since it may have moved, unless it's the only one. It keeps its height.
+
+It has limits. A blunder that's too small to stand out stays. Of a forward and back pair, the wrong
+one may go. And two blunders at one mark can look like blunders in its other lines, which then go
+instead.
+
+Each rejection takes about as long as one adjustment. If rounding could change which line goes, as
+it can with extreme weights, that's settled by adjusting undivided, and takes a few times as long.
+
 ## What's proved, and what's tested
 
 Proved, for every run that gets that far:
 - **Unreached marks.** A network is refused as unreached exactly when some mark has no route to a
-  benchmark, and nothing is adjusted until that check has passed. The refusal has one list of names
+  benchmark, and nothing is adjusted unless every mark has one. The refusal has one list of names
   for each unreached part, with all of that part's marks, once each, and no others. Joining the
   names into a line, and printing it, are only tested.
 - **The division.** Every mark is interior to exactly one block, or is a junction. No observation
   joins the interiors of two blocks, and each is given to exactly one block or to the junction
   system. A mark stays in the block that was proposed for it, unless it's a benchmark or one of its
-  observations crosses to another block. That same division is the one that's adjusted and reported.
-  Making the proposal from your file or the grid is only tested, and so is that a crossing takes
-  just one of its ends for a junction.
+  observations crosses to another block. That same division is the one that the reported heights
+  come from, and rejecting changes no block and no mark's role. Making the proposal from your file
+  or the grid is only tested, and so is that a crossing takes just one of its ends for a junction.
 - **The junction system.** It's always the sum of the equations that have been added to it, to the
   bit and in the order that they came. A block's task adds each of its reduced equations once, and
   only then is the block called finished, and nothing else adds any. What's solved is that sum, with
@@ -83,6 +111,11 @@ Proved, for every run that gets that far:
   its own block or of the junction system, and the report is made from those. A run that adjusts a
   network only succeeds if the report was written. That the solutions are right, and that the right
   numbers are read from them, is only tested.
+- **Kept or rejected.** The report is given each observation that was read exactly once, as kept or
+  as rejected, and its heights come from an adjustment of the kept ones alone. Without `--reject`,
+  all are kept. Printing the rows is only tested.
+- **Doubtful marks.** Given the suspects that are listed, exactly the marks described above are
+  found doubtful. Finding the suspects, and printing the flags, are only tested.
 
 Only tested:
 - **The arithmetic, and so the tolerance.** No proof says that an observation becomes the right
@@ -98,9 +131,16 @@ Only tested:
     millionth of itself (see NOTES.md).
 - **That no task sees part of a block in the junction system.** Simulations check it at each step,
   while the blocks of generated networks race, and while up to seven generated blocks do.
+- **Which lines are rejected, and that it's the same in every division.** Generated networks are
+  compared with a slow model, and so are their suspects. With weights from 1e-6 to 1e6, 600 more are
+  run in four divisions each, and compared with exact fractions. Twenty blunders are planted in each
+  of two networks of 48,000 observations, and the results have to be those of deleting the rejected
+  lines by hand.
 - The outlier tests, the grid, reading the files and laying out the report. Generated surveys go
   through the whole command, and each printed height, residual and refusal is compared with a
   model's.
 
 Checked on every run: each block was added exactly once before the junction system is solved. The
-check is proved to come first.
+check is proved to come first. And after each rejection, every mark still has a route to a
+benchmark, or the run stops with no report. A mark's only route is unchecked, and so isn't rejected,
+but that rests on the arithmetic.
