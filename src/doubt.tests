@@ -11,7 +11,7 @@ test "a spur is an only route, but not a repeated line or one between benchmarks
 test "the only routes are the lines that a walk can't do without" (survey: Survey) {
   network = survey.network()
   lines = network.observations.map(each => each.line)
-  expect only_routes(network) == lines.filter(line => model.is_only_route(network, line))
+  expect only_routes(network) == lines.filter(line => model.is_only_route(network, [line]))
 }
 
 test "a very long spur doesn't run out of stack" {

@@ -1,6 +1,6 @@
 // The single undivided solution, as a textbook gives it: form the dense normal equations, and
 // invert them. It shares no code with the program.
-import ./network { Network }
+import ./network { Network, Observation }
 
 pub data Undivided { heights: List<F64>, inverse: List<List<F64>> }
 
@@ -78,9 +78,17 @@ pub fn without(network: Network, lines: [Size]) -> Network {
   Network { ..network, observations: network.observations.filter(each => not lines.has(each.line)) }
 }
 
-// Whether some mark has no route to a benchmark but by this line.
-pub fn is_only_route(network: Network, line: Size) -> Bool {
-  walked(without(network, [line])).size < walked(network).size
+// Whether some mark has no route to a benchmark but by one of these lines.
+pub fn is_only_route(network: Network, lines: [Size]) -> Bool {
+  walked(without(network, lines)).size < walked(network).size
+}
+
+// The lines of all the observations between the same two marks as this one.
+pub fn section(network: Network, observation: Observation) -> List<Size> {
+  ends = [observation.from, observation.to]
+  network.observations
+    .filter(each => ends.has(each.from) and ends.has(each.to))
+    .map(each => each.line)
 }
 
 // `lines` are those of the rejected observations and the suspects.
@@ -116,7 +124,7 @@ pub fn rejected(whole: Network, sigma: F64, limit: F64) -> List<Rejected> {
     rest = without(network, [line])
     suspects = rest.observations
       .map(each => each.line)
-      .filter(other => is_only_route(rest, other) and not is_only_route(network, other))
+      .filter(other => is_only_route(rest, [other]) and not is_only_route(network, [other]))
     found.push(Rejected { line, standardized, suspects })
     network = rest
   }

@@ -1,5 +1,5 @@
 import ./model
-import ./samples { Layout, Survey, is_close, network_of, observe }
+import ./samples { Layout, Runs, Survey, is_close, leveled_again, network_of, observe }
 
 fn rejections_of(network: Network, sigma: F64?, limit: F64, max_count: Int = 100) -> Rejections {
   whole = Fit(network, division.divide(network, division.one_block(network)), sigma)
@@ -89,5 +89,43 @@ test "any network loses what the model's does, and the rest is adjusted in the s
   for mark, height in model.undivided(rest).heights {
     expect is_close(kept.adjustment.heights[mark].value, height)
     expect rejections.is_doubtful[mark] == model.is_doubtful(network, distrusted, mark)
+  }
+}
+
+// A blunder in one run, or in all of its section's, as when a mark is disturbed between sections.
+data Blunder { pick: u8, is_in_every_run: Bool }
+
+// The true heights are all 0. The blunders are of 1, 2 and 4 m, so that they can't cancel in a
+// loop, and none is in a spur, where there may be nothing to show it.
+fn with_blunders(take network: Network, blunders: [Blunder]) -> Network {
+  for edit mark in network.marks { mark.fixed_height = mark.fixed_height.map(_ => 0.0) }
+  for edit each in network.observations { each.difference = 0.0 }
+  for at, blunder in blunders.first_items(3) {
+    picked = network.observations[Int(blunder.pick) % network.observations.size]
+    section = model.section(network, picked)
+    if model.is_only_route(network, section) { continue }
+    size = F64(1 << at)
+    for edit each in network.observations {
+      if each.line == picked.line or (blunder.is_in_every_run and section.has(each.line)) {
+        each.difference += if each.from == picked.from { size } else { -size }
+      }
+    }
+  }
+
+  network
+}
+
+test "a height that a blunder leaves wrong is doubtful, however often each line was leveled" (
+  survey: Survey,
+  runs: List<Runs>,
+  blunders: List<Blunder>,
+  layout: Layout,
+) {
+  network = with_blunders(leveled_again(survey.network(), runs), blunders)
+  whole = Fit(network, division.divide(network, layout.proposal()), 0.001)
+  policy = Policy { limit: 4.0, max_count: network.observations.size }
+  (kept, rejections) = reject_blunders(whole, policy)
+  for mark, height in kept.adjustment.heights {
+    expect is_close(height.value, 0.0) or rejections.is_doubtful[mark]
   }
 }

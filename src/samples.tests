@@ -47,6 +47,27 @@ pub fn Survey.network(self) -> Network {
   network_of(mark_count, [(0, 100.0)] + benchmarks, observations)
 }
 
+// How many times a line is leveled.
+pub type Runs = Int where 1 <= it <= 3
+
+// Repeats each line as `runs` says, in alternate directions and further down the file. One that
+// `runs` leaves out is leveled forward and back.
+pub fn leveled_again(network: Network, runs: [Runs]) -> Network {
+  var observations = copy network.observations
+  for run in 2..=3 {
+    for at, each in network.observations {
+      if run > (runs.get(at) else 2) { continue }
+      back = observe(each.to, each.from, -each.difference, each.weight)
+      observations.push(Observation {
+        ..if run == 2 { back } else { each },
+        line: observations.size + 2,
+      })
+    }
+  }
+
+  Network { ..network, observations }
+}
+
 pub fn is_close(a: F64, b: F64) -> Bool { (a - b).abs() <= 1e-9 }
 
 const block_count = 3

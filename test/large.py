@@ -3,7 +3,7 @@
 
 Each is adjusted undivided and along grids, and the reports have to agree. The heights are also put
 back into the normal equations, and compared with the true ones that the observations came from.
-Then some are given blunders, for --reject to find.
+Then some are given blunders or moved benchmarks, for --reject to find.
 """
 import math
 import os
@@ -152,6 +152,23 @@ def check_rejecting(title, pairs, count):
     assert "close call" not in log and ratio <= 3
 
 
+def check_moved_benchmarks(title, pairs):
+    """Three benchmarks have moved 100 mm, and each height that they leave wrong is doubtful."""
+    truth, fixed, _ = write_survey(pairs)
+    others = random.Random(3).sample(sorted(set(truth) - fixed), 150)
+    given = {mark: truth[mark] for mark in sorted(fixed) + others}
+    for mark in others[:3]:
+        given[mark] += 0.1
+    write_csv("benchmarks.csv", ["mark", "height"], list(given.items()))
+    (_, rejected, heights, _), _, seconds = timed_run(["--sigma", "1", "--reject", "5"])
+
+    wrong = {mark for mark, height, *_ in heights if abs(float(height) - truth[mark]) > 0.05}
+    doubtful = {row[0] for row in heights if row[-1] == "DOUBTFUL"}
+    print(f"{title}: {len(rejected)} rejected in {seconds:.1f} s, {len(doubtful)} doubtful")
+    assert wrong <= doubtful, f"{len(wrong - doubtful)} heights are off with no warning"
+    assert len(wrong) > 3 and len(doubtful) < len(truth) / 100
+
+
 # An argument multiplies the first three networks' widths, for timing larger ones by hand.
 scale = int(sys.argv[1]) if len(sys.argv) > 1 else 1
 check("a city", mesh(220 * scale, 1))
@@ -161,3 +178,7 @@ check_rejecting("a city", mesh(155, 1), 20)
 
 # Two of these blunders are in lines that meet, and look like blunders in that mark's other two.
 check_rejecting("a country", mesh(30, 28), 21)
+
+one_way = mesh(21, 28)
+check_moved_benchmarks("a country leveled one way", one_way)
+check_moved_benchmarks("a country leveled both ways", one_way + [(b, a) for a, b in one_way])
