@@ -21,8 +21,10 @@ None.
 9. Exactly these marks are called doubtful. One that isn't a benchmark is doubtful if every route
    from it to a benchmark uses a rejected observation or a suspect. A benchmark is doubtful if all
    its observations are rejected or suspects, unless it's the network's only benchmark. A
-   rejection's suspects are the kept observations that it turned into the only route from some mark
-   to the benchmarks.
+   rejection's suspects are exactly the kept observations that it turned into the only route from
+   some mark to the benchmarks, and every observation of each section that it turned into one,
+   however the marks are divided. A section is all the kept observations between the same two
+   marks, in either direction, anywhere in the file.
 10. Every observation is reported exactly once, as kept or as rejected, and a rejected one has no
     part in any final height.
 

@@ -72,15 +72,24 @@ summary then says if there's more to reject.
 The report is of the kept observations, and tells you what to level again:
 - **Rejected** lists what went, in order. Each has its residual from the final heights, and its
   standardized residual as it was when rejected.
-- **Suspects** are the kept lines that a rejection left as the only route from some mark to the
-  benchmarks. Along a line of sections the data can't say which is wrong, so level these again too.
+- **Suspects** are the kept lines that a rejection turned into the only route from some mark to the
+  benchmarks, and every line of each section that it turned into one. Along a line of sections the
+  data can't say which is wrong, so level these again too.
+  - A section is all the kept lines between the same two marks, in either direction, anywhere in the
+    file. A mark's lines to two different benchmarks are two sections.
+  - One that was already an only route, such as a spur, isn't turned into one again, but its last
+    line is a suspect if the others go. Rejecting one run of a section in a loop, while another is
+    kept, leaves no suspects.
+  - A suspect may be rejected later, or be a later rejection's suspect too. It stays listed under
+    each, once in a row.
 - **DOUBTFUL** marks a height that may be off by the whole blunder, since every route from it to a
   benchmark uses a rejected line or a suspect. A benchmark is doubtful if all its observations are
   rejected or suspects, since it may have moved, unless it's the only one. It keeps its height.
 
-It has limits. A blunder that's too small to stand out stays. Of a forward and back pair, the wrong
-one may go. And two blunders at one mark can look like blunders in its other lines, which then go
-instead.
+It has limits, so **a height that isn't doubtful can still be off.** A blunder that's too small to
+stand out stays, and so does one in every run of a spur. Of a forward and back pair, the wrong one
+may go. Two blunders at one mark can look like blunders in its other lines, which then go instead.
+And if a benchmark that has moved keeps a loop of its own, it and that loop's marks aren't doubtful.
 
 Each rejection takes about as long as one adjustment. If rounding could change which line goes, as
 it can with extreme weights, that's settled by adjusting undivided, and takes a few times as long.
@@ -132,10 +141,13 @@ Only tested:
 - **That no task sees part of a block in the junction system.** Simulations check it at each step,
   while the blocks of generated networks race, and while up to seven generated blocks do.
 - **Which lines are rejected, and that it's the same in every division.** Generated networks are
-  compared with a slow model, and so are their suspects. With weights from 1e-6 to 1e6, 600 more are
+  compared with a slow model, and so are their suspects. With weights from 1e-6 to 1e6, 700 more are
   run in four divisions each, and compared with exact fractions. Twenty blunders are planted in each
   of two networks of 48,000 observations, and the results have to be those of deleting the rejected
   lines by hand.
+- **That a height left wrong by a large blunder in a loop is doubtful.** Generated networks, with
+  one to three runs of each line, get up to three blunders and are compared with their true heights.
+  So is a national network with three benchmarks that have moved, leveled one way and both ways.
 - The outlier tests, the grid, reading the files and laying out the report. Generated surveys go
   through the whole command, and each printed height, residual and refusal is compared with a
   model's.

@@ -4,18 +4,28 @@ import graph { Graph }
 import ./network { Network }
 import ./reach
 
-// Returns the lines of the observations that are each the only route from some mark to the
-// benchmarks, in the network's order.
-pub fn only_routes(network: Network) -> List<Size> {
-  // The nodes are the observations, then the marks, and then one that leads to every benchmark. An
-  // observation is a mark's only route if every path from there to the mark passes through it.
-  first_mark = network.observations.size
+// The lines that some mark has no route to the benchmarks without, in the network's order. A
+// section is all the observations between the same two marks, in either direction.
+pub data OnlyRoutes {
+  sections: Set<Size>,      // Every line of each section that's an only route.
+  observations: Set<Size>,  // Those that are alone in their section, and so are one themselves.
+}
+
+pub fn only_routes(network: Network) -> OnlyRoutes {
+  var runs = Map<(Size, Size), Int>()
+  section_of = network.observations.map(each => {
+    section = runs.position_or_insert((min(each.from, each.to), max(each.from, each.to)), 0)
+    runs.value_at(section) += 1
+    section
+  })
+
+  // The nodes are the sections, then the marks, and then one that leads to every benchmark. A
+  // section is a mark's only route if every path from there to the mark passes through it.
+  first_mark = runs.size
   entry = first_mark + network.marks.size
   var edges = List<(Int, Int)>()
-  for at, each in network.observations {
-    for end in [first_mark + each.from, first_mark + each.to] {
-      edges.extend([(end, at), (at, end)])
-    }
+  for section, (a, b) in runs.keys() {
+    for end in [first_mark + a, first_mark + b] { edges.extend([(end, section), (section, end)]) }
   }
 
   for at, mark in network.marks {
@@ -24,12 +34,24 @@ pub fn only_routes(network: Network) -> List<Size> {
 
   routes = Graph.from_edges(entry + 1, edges) else panic("a network has under 2^28 observations")
   dominated = routes.dominators(entry).tree
-  var lines = List<Size>()
-  for at, each in network.observations {
-    if not dominated.successors(at).is_empty() { lines.push(each.line) }
+  var found = OnlyRoutes { sections: Set(), observations: Set() }
+  for at, section in section_of {
+    if dominated.successors(section).is_empty() { continue }
+    line = network.observations[at].line
+    found.sections.add(line)
+    if runs.value_at(section) == 1 { found.observations.add(line) }
   }
 
-  lines
+  found
+}
+
+// Returns the lines that a rejection turned into an only route, with their sections or by
+// themselves, in the network's order.
+pub fn suspects(before: OnlyRoutes, after: OnlyRoutes) -> List<Size> {
+  after.sections.keys().filter(line => {
+    not before.sections.has(line)
+      or (after.observations.has(line) and not before.observations.has(line))
+  })
 }
 
 // Whether `flags` has just the doubtful marks, if only the observations of `trusted` may be used.

@@ -123,8 +123,12 @@ pub fn rejected(whole: Network, sigma: F64, limit: F64) -> List<Rejected> {
       else panic("the largest ties with itself")
     rest = without(network, [line])
     suspects = rest.observations
+      .filter(each => {
+        (is_only_route(rest, [each.line]) and not is_only_route(network, [each.line]))
+          or (is_only_route(rest, section(rest, each))
+            and not is_only_route(network, section(network, each)))
+      })
       .map(each => each.line)
-      .filter(other => is_only_route(rest, [other]) and not is_only_route(network, [other]))
     found.push(Rejected { line, standardized, suspects })
     network = rest
   }

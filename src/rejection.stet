@@ -12,7 +12,7 @@ pub data Policy { limit: F64, max_count: Int }
 pub data Rejection {
   observation: Observation,
   standardized: F64,     // As it was when rejected.
-  suspects: List<Size>,  // The lines that this made the only route from some mark, ascending.
+  suspects: List<Size>,  // The lines that this made an only route, or part of one, ascending.
 }
 
 pub data Rejections {
@@ -41,7 +41,7 @@ pub fn reject_blunders(take whole: Fit, policy: Policy) -> (Fit, Rejections) {
   claim doubt.are_doubtful(trusted(result.0.network, result.1.in_order), result.1.is_doubtful)
 
   var kept = whole, rejected = List<Rejection>()
-  var only_routes = Set.of(doubt.only_routes(kept.network))
+  var only_routes = doubt.only_routes(kept.network)
   var next = choice.next_to_reject(kept, policy.limit)
   while rejected.size < policy.max_count and next is some(Choice { position, standardized }) {
     invariant accounts_for((old whole).network, kept.network, rejected)
@@ -50,8 +50,8 @@ pub fn reject_blunders(take whole: Fit, policy: Policy) -> (Fit, Rejections) {
     observation = kept.network.observations[position]
     Log.line("rejected line {observation.line}")
     kept = refit_without(kept, position)
-    suspects = doubt.only_routes(kept.network).filter(line => not only_routes.has(line))
-    only_routes.extend(suspects)
+    before = replace(edit only_routes, doubt.only_routes(kept.network))
+    suspects = doubt.suspects(before, only_routes)
     rejected.push(Rejection { observation, standardized, suspects })
     next = choice.next_to_reject(kept, policy.limit)
   }

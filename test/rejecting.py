@@ -3,7 +3,8 @@
 
 The weights are powers of ten from 1e-6 to 1e6, and the differences are round numbers. So sections
 of a line tie though their redundancies differ by up to 1e9, and some values fall right on a limit.
-Each network is run in several divisions, which all have to reject the same lines.
+Each network is run in several divisions, which all have to reject the same lines, and list the same
+suspects. In some, most lines are leveled two or three times.
 """
 import math
 import os
@@ -38,6 +39,21 @@ def without(observations, lines):
 
 def only_routes(size, fixed, kept):
     return {line for line in kept if len(reached(fixed, without(kept, [line]))) < size}
+
+
+def only_route_sections(size, fixed, kept):
+    """Returns the pair of marks of each section that's an only route."""
+    def others(ends):
+        return {line: each for line, each in kept.items() if set(each[:2]) != ends}
+
+    sections = {frozenset(each[:2]) for each in kept.values()}
+    return {ends for ends in sections if len(reached(fixed, others(ends))) < size}
+
+
+def suspects_of(size, fixed, before, kept):
+    alone = only_routes(size, fixed, kept) - only_routes(size, fixed, before)
+    sections = only_route_sections(size, fixed, kept) - only_route_sections(size, fixed, before)
+    return [line for line, each in kept.items() if line in alone or frozenset(each[:2]) in sections]
 
 
 def choices(size, fixed, kept, is_sigma_given, limit):
@@ -90,18 +106,20 @@ def rejected_by_program(options):
 
     def lines(words):
         ranges = [word.strip(",").split("-") for word in words if word != "-"]
-        return {line for ends in ranges for line in range(int(ends[0]), int(ends[-1]) + 1)}
+        return [line for ends in ranges for line in range(int(ends[0]), int(ends[-1]) + 1)]
 
     return [(int(row[0]), lines(row[6:])) for row in rejected], [int(row[0]) for row in residuals], marks
 
 
-def check(seed):
+def check(seed, is_repeated=False):
     rng = random.Random(seed)
     size = rng.randint(2, 10)
     truth = [Fraction(rng.randint(0, 500_000), 1000) for _ in range(size)]
     fixed = {mark: truth[mark] for mark in rng.sample(range(size), rng.randint(1, 2))}
     pairs = [(max(0, mark - rng.randint(1, 2)), mark) for mark in range(1, size)]
     pairs += [rng.sample(range(size), 2) for _ in range(rng.randint(1, 8))]
+    if is_repeated:
+        pairs += [rng.sample(pair, 2) for pair in pairs for _ in range(rng.choice([0, 1, 1, 2]))]
     rng.shuffle(pairs)
     decades = rng.choice([[0], [-6, -3, 0, 6], [-6, -2, 6], range(-6, 7)])
     observations = {}
@@ -127,8 +145,8 @@ def check(seed):
     for line, suspects in rejected:
         assert line in choices(size, fixed, kept, is_sigma_given, limit), (seed, "wrong line", line)
         before, kept = kept, without(kept, [line])
-        assert suspects == only_routes(size, fixed, kept) - only_routes(size, fixed, before), seed
-        trusted = without(trusted, suspects | {line})
+        assert suspects == suspects_of(size, fixed, before, kept), (seed, "wrong suspects", line)
+        trusted = without(trusted, suspects + [line])
     assert None in choices(size, fixed, kept, is_sigma_given, limit), (seed, "stopped early")
 
     heights, _ = solve(size, fixed, list(kept.values()))
@@ -146,5 +164,8 @@ HARD_SEEDS = [1494, 1936, 3108, 4885, 5105, 5299, 5522, 14891, 26989]
 
 if __name__ == "__main__":
     # An argument sets the number of networks, for a longer search by hand.
-    for seed in HARD_SEEDS + list(range(int(sys.argv[1]) if len(sys.argv) > 1 else 600)):
+    count = int(sys.argv[1]) if len(sys.argv) > 1 else 600
+    for seed in HARD_SEEDS + list(range(count)):
         check(seed)
+    for seed in range(count // 6):
+        check(seed, is_repeated=True)
