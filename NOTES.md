@@ -1,12 +1,16 @@
 # Notes
 
 ## Open questions about the spec
-None.
+- What should `--reject-lines` do with a line that's some mark's only route to the benchmarks, by
+  itself or once the lines listed before it have gone? Its ticket rejects every listed line, but rule
+  8 says that rejecting never cuts a mark off. For now the run is refused with exit 1 and no report,
+  and the message names the first such line and the marks that depend on it. Keeping the line
+  instead would give heights that rest on a line known to be bad.
 
 ## Rules that must always hold
 1. My heights are those of a single undivided adjustment, to within 0.001 mm, however the marks are
-   divided and whatever order the blocks finish in. So are my standard errors and residuals. With
-   `--reject`, that's the adjustment of the kept observations. Where sigma is estimated and weights
+   divided and whatever order the blocks finish in. So are my standard errors and residuals. If
+   lines are rejected, that's the adjustment of the kept ones. Where sigma is estimated and weights
    go beyond 1e-6 to 1e6, a standard error need only be good to a millionth of itself.
 2. Every mark is interior to exactly one block, or is a junction.
 3. Every observation joins marks of one block, or junction marks only, and counts exactly once unless
@@ -27,6 +31,7 @@ None.
    marks, in either direction, anywhere in the file.
 10. Every observation is reported exactly once, as kept or as rejected, and a rejected one has no
     part in any final height.
+11. A line that's reported as `listed` is one that I listed, and has no part in any height.
 
 ## Other rules that a user would notice
 - The network's marks are those that the observations name. They're reported in the order of their
@@ -56,9 +61,14 @@ None.
   Those within one part in a million of it tie with it, and the earliest line goes. An estimated
   sigma and its test are worked out afresh each time, and a rejected observation never comes back.
 - A standardized residual that's within one part in a billion of that limit isn't beyond it.
-- Each rejection takes about as long as one adjustment, and the progress messages name its line.
+- The progress messages name each rejected line. Each that `--reject` finds takes about as long as
+  one adjustment. Nothing is adjusted until all the listed lines have gone.
+- A number in `--reject-lines` is digits alone, with no sign or space, and may be of any size. Zeros
+  in front are ignored, so `7,07` has a number twice.
+- Every listed number with no observation on its line is named, before any line is rejected.
 - If rounding could change what's rejected next, that's settled by adjusting undivided. The progress
   messages say so, and that rejection takes a few times as long.
-- With `--reject`, the report is of the kept observations, counts included. Line numbers, blocks,
-  marks, their order and their roles are as without it, even for a benchmark with none kept.
+- With `--reject` or `--reject-lines`, the report is of the kept observations, counts included. Line
+  numbers, blocks, marks, their order and their roles are as without them, even for a benchmark with
+  none kept.
 - A benchmark that's listed but never observed doesn't count as a second one in rule 9.
