@@ -3,7 +3,7 @@ import cli
 import io
 import system
 import ./adjustment
-import ./division { Proposal }
+import ./division { Division, Proposal }
 import ./fit { Fit }
 import ./grid
 import ./input { InvalidInput }
@@ -155,10 +155,13 @@ fn unreached_message(names: [Text]) -> Text {
   "no benchmark reaches these marks: {name_list(names)}"
 }
 
-fn apply_rejection(options: Options, take whole: Fit) -> (Fit, Rejections?) {
-  limit = options.reject else return (whole, none)
+fn fit_kept(options: Options, take whole: Network, take divided: Division) -> (Fit, Rejections?) {
+  proved require reach.is_reached(whole), divided.divides(whole)
+
+  sigma = options.sigma.map(millimeters => millimeters / 1000.0)
+  limit = options.reject else return (Fit(whole, divided, sigma), none)
   policy = Policy { limit, max_count: options.max_rejected else default_max_rejected }
-  (kept, rejections) = rejection.reject_blunders(whole, policy)
+  (kept, rejections) = rejection.reject_blunders(whole, divided, sigma, policy)
   (kept, rejections)
 }
 
@@ -182,8 +185,7 @@ fn run(options: Options) {
   divided = division.divide(network, proposal)
   observed = Set.of(network.marks.map(mark => mark.name))
   unobserved = Set.of(benchmarks.keys() + listed).difference(observed).keys()
-  whole = Fit(network, divided, options.sigma.map(sigma => sigma / 1000.0))
-  (kept, rejections) = apply_rejection(options, whole)
+  (kept, rejections) = fit_kept(options, network, divided)
   text = Report { fit: kept, rejections, unobserved }.text()
   io.write_stdout(text) catch e {
     fail Failure { cause: :output_lost, messages: ["the report is incomplete: {e.unquoted()}"] }

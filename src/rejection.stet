@@ -2,7 +2,7 @@
 // its line here, since its position changes as others go.
 import ./choice { Choice }
 import ./division { Division, Proposal }
-import ./doubt
+import ./doubt { OnlyRoutes }
 import ./fit { Fit }
 import ./network { Network, Observation }
 import ./reach
@@ -34,25 +34,30 @@ pub spec fn has_same_homes(a: Division, b: Division) -> Bool {
   a.block_names == b.block_names and a.homes == b.homes
 }
 
-// Returns the fit of the kept observations, and what was rejected. Each rejection is logged.
-pub fn reject_blunders(take whole: Fit, policy: Policy) -> (Fit, Rejections) {
-  claim accounts_for(whole.network, result.0.network, result.1.in_order)
-  claim has_same_homes(result.0.division, whole.division)
+// Returns the fit of the kept observations, and what was rejected. `divided` is the division of
+// `whole`, and `sigma` is as for a Fit.
+pub fn reject_blunders(
+  take whole: Network,
+  divided: Division,
+  sigma: F64?,
+  policy: Policy,
+) -> (Fit, Rejections) {
+  proved require reach.is_reached(whole), divided.divides(whole)
+
+  claim accounts_for(whole, result.0.network, result.1.in_order)
+  claim has_same_homes(result.0.division, divided)
   claim doubt.are_doubtful(trusted(result.0.network, result.1.in_order), result.1.is_doubtful)
 
-  var kept = whole, rejected = List<Rejection>()
-  var only_routes = doubt.only_routes(kept.network)
+  var only_routes = doubt.only_routes(whole), rejected = List<Rejection>()
+  var kept = fit_in(divided, whole, sigma)
   var next = choice.next_to_reject(kept, policy.limit)
   while rejected.size < policy.max_count and next is some(Choice { position, standardized }) {
-    invariant accounts_for((old whole).network, kept.network, rejected)
-    invariant has_same_homes(kept.division, (old whole).division)
+    invariant accounts_for(old whole, kept.network, rejected)
+    invariant has_same_homes(kept.division, divided)
 
-    observation = kept.network.observations[position]
-    Log.line("rejected line {observation.line}")
-    kept = refit_without(kept, position)
-    before = replace(edit only_routes, doubt.only_routes(kept.network))
-    suspects = doubt.suspects(before, only_routes)
-    rejected.push(Rejection { observation, standardized, suspects })
+    (rest, rejection) = reject(kept.network, position, standardized, edit only_routes)
+    rejected.push(rejection)
+    kept = fit_in(divided, rest, sigma)
     next = choice.next_to_reject(kept, policy.limit)
   }
 
@@ -60,26 +65,47 @@ pub fn reject_blunders(take whole: Fit, policy: Policy) -> (Fit, Rejections) {
   (kept, Rejections { in_order: rejected, has_more: next is not none, is_doubtful })
 }
 
-// Every mark keeps its home, even a junction that only this observation called for.
-fn refit_without(before: Fit, at: Size) -> Fit {
-  require at < before.network.observations.size
+// Returns the network without the observation at `at`, and its rejection, which is logged.
+// `only_routes` are those of `network`, and become those of the rest.
+fn reject(
+  network: Network,
+  at: Size,
+  standardized: F64,
+  edit only_routes: OnlyRoutes,
+) -> (Network, Rejection) {
+  require at < network.observations.size
 
-  claim identical(result.network.marks, before.network.marks)
-  claim identical(
-    result.network.observations,
-    before.network.observations[..at] + before.network.observations[at + 1..],
-  )
-  claim has_same_homes(result.division, before.division)
+  claim if succeeds {
+    identical(result.0.marks, network.marks)
+      and identical(
+        result.0.observations,
+        network.observations[..at] + network.observations[at + 1..],
+      )
+      and identical(result.1.observation, network.observations[at])
+      and reach.is_reached(result.0)
+  }
 
-  Network { marks, observations } = before.network
+  Network { marks, observations } = network
+  observation = observations[at]
   rest = Network { marks: copy marks, observations: observations[..at] + observations[at + 1..] }
 
   // A mark's only route has no redundancy, so it's unchecked and can't be an outlier.
   if reach.unreached(rest).has(true) { panic("an outlier isn't a mark's only route") }
 
-  Division { block_names, homes, .. } = before.division
-  proposal = Proposal { block_names: copy block_names, homes: copy homes }
-  Fit(rest, division.divide(rest, proposal), before.assessment.given_sigma())
+  Log.line("rejected line {observation.line}")
+  before = replace(edit only_routes, doubt.only_routes(rest))
+  (rest, Rejection { observation, standardized, suspects: doubt.suspects(before, only_routes) })
+}
+
+// Every mark keeps its home, even a junction that only a rejected observation called for.
+fn fit_in(divided: Division, take rest: Network, sigma: F64?) -> Fit {
+  proved require reach.is_reached(rest)
+
+  claim identical(result.network, rest)
+
+  proposal = Proposal { block_names: copy divided.block_names, homes: copy divided.homes }
+  redivided = division.divide(rest, proposal)
+  Fit(rest, redivided, sigma)
 }
 
 // Returns the kept observations that aren't suspects.

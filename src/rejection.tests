@@ -2,8 +2,8 @@ import ./model
 import ./samples { Layout, Runs, Survey, is_close, leveled_again, network_of, observe }
 
 fn rejections_of(network: Network, sigma: F64?, limit: F64, max_count: Int = 100) -> Rejections {
-  whole = Fit(network, division.divide(network, division.one_block(network)), sigma)
-  reject_blunders(whole, Policy { limit, max_count }).1
+  divided = division.divide(network, division.one_block(network))
+  reject_blunders(network, divided, sigma, Policy { limit, max_count }).1
 }
 
 fn lines_of(rejections: Rejections) -> List<Size> {
@@ -72,7 +72,7 @@ test "any network loses what the model's does, and the rest is adjusted in the s
 ) {
   (network, sigma, limit) = (survey.network(), 0.7071, 4.321)
   divided = division.divide(network, layout.proposal())
-  (kept, rejections) = reject_blunders(Fit(network, divided, sigma), Policy { limit, max_count })
+  (kept, rejections) = reject_blunders(network, divided, sigma, Policy { limit, max_count })
   all = model.rejected(network, sigma, limit)
   expected = all.first_items(max_count)
   expect lines_of(rejections) == expected.map(each => each.line)
@@ -122,9 +122,9 @@ test "a height that a blunder leaves wrong is doubtful, however often each line 
   layout: Layout,
 ) {
   network = with_blunders(leveled_again(survey.network(), runs), blunders)
-  whole = Fit(network, division.divide(network, layout.proposal()), 0.001)
+  divided = division.divide(network, layout.proposal())
   policy = Policy { limit: 4.0, max_count: network.observations.size }
-  (kept, rejections) = reject_blunders(whole, policy)
+  (kept, rejections) = reject_blunders(network, divided, 0.001, policy)
   for mark, height in kept.adjustment.heights {
     expect is_close(height.value, 0.0) or rejections.is_doubtful[mark]
   }
