@@ -161,7 +161,11 @@ fn fit_kept(options: Options, take whole: Network, take divided: Division) -> (F
   sigma = options.sigma.map(millimeters => millimeters / 1000.0)
   limit = options.reject else return (Fit(whole, divided, sigma), none)
   policy = Policy { limit, max_count: options.max_rejected else default_max_rejected }
-  (kept, rejections) = rejection.reject_blunders(whole, divided, sigma, policy)
+  (kept, rejections) = rejection.reject_blunders(whole, divided, sigma, policy) catch e {
+    message = "line {e.line} can't be rejected, since it's the only route left to a benchmark"
+    fail Failure { cause: :refused, messages: ["{message} from these marks: {name_list(e.marks)}"] }
+  }
+
   (kept, rejections)
 }
 

@@ -102,6 +102,18 @@ pub fn is_doubtful(network: Network, lines: [Size], mark: Size) -> Bool {
     and network.marks.count(each => each.fixed_height is not none) != 1
 }
 
+// The suspects of rejecting that line from `network`.
+pub fn suspects(network: Network, line: Size) -> List<Size> {
+  rest = without(network, [line])
+  rest.observations
+    .filter(each => {
+      (is_only_route(rest, [each.line]) and not is_only_route(network, [each.line]))
+        or (is_only_route(rest, section(rest, each))
+          and not is_only_route(network, section(network, each)))
+    })
+    .map(each => each.line)
+}
+
 pub data Rejected { line: Size, standardized: F64, suspects: List<Size> }
 
 // Rejects as the surveyor would by hand, until there's nothing left to reject. Sigma is given, and
@@ -121,15 +133,7 @@ pub fn rejected(whole: Network, sigma: F64, limit: F64) -> List<Rejected> {
     largest = beyond.map(each => each.1.abs()).max() else return found
     (line, standardized) = beyond.first_where(each => largest - each.1.abs() <= largest / 1e6)
       else panic("the largest ties with itself")
-    rest = without(network, [line])
-    suspects = rest.observations
-      .filter(each => {
-        (is_only_route(rest, [each.line]) and not is_only_route(network, [each.line]))
-          or (is_only_route(rest, section(rest, each))
-            and not is_only_route(network, section(network, each)))
-      })
-      .map(each => each.line)
-    found.push(Rejected { line, standardized, suspects })
-    network = rest
+    found.push(Rejected { line, standardized, suspects: suspects(network, line) })
+    network = without(network, [line])
   }
 }

@@ -1,5 +1,6 @@
-// Rejects blunders one at a time, adjusting the rest again after each. An observation is known by
-// its line here, since its position changes as others go.
+// Rejects the lines that the surveyor listed, and then blunders one at a time, adjusting the rest
+// again after each. An observation is known by its line here, since its position changes as others
+// go.
 import ./choice { Choice }
 import ./division { Division, Proposal }
 import ./doubt { OnlyRoutes }
@@ -7,11 +8,19 @@ import ./fit { Fit }
 import ./network { Network, Observation }
 import ./reach
 
-pub data Policy { limit: F64, max_count: Int }
+pub data Policy {
+  // These go first. Each has to be an observation's line, and listed once.
+  listed: List<Size> = [],
+  limit: F64?,     // If it's none, only the listed lines go.
+  max_count: Int,  // The listed lines don't count toward this.
+}
+
+// An outlier has its standardized residual, as it was when rejected.
+pub type Reason = listed | outlier(F64)
 
 pub data Rejection {
   observation: Observation,
-  standardized: F64,     // As it was when rejected.
+  reason: Reason,
   suspects: List<Size>,  // The lines that this made an only route, or part of one, ascending.
 }
 
@@ -20,6 +29,9 @@ pub data Rejections {
   has_more: Bool,           // Whether the maximum left one that would go next.
   is_doubtful: List<Bool>,  // A flag for each mark.
 }
+
+// A line can't be rejected if it's the only route that's left from these marks to the benchmarks.
+pub data CutsOff { line: Size, marks: List<Text> }
 
 // Whether each observation of `whole` is either kept or rejected, once, and the marks are the same.
 pub spec fn accounts_for(whole: Network, kept: Network, rejected: [Rejection]) -> Bool {
@@ -44,25 +56,60 @@ pub fn reject_blunders(
 ) -> (Fit, Rejections) {
   proved require reach.is_reached(whole), divided.divides(whole)
 
-  claim accounts_for(whole, result.0.network, result.1.in_order)
-  claim has_same_homes(result.0.division, divided)
-  claim doubt.are_doubtful(trusted(result.0.network, result.1.in_order), result.1.is_doubtful)
+  claim if succeeds { accounts_for(whole, result.0.network, result.1.in_order) }
+  claim if succeeds { has_same_homes(result.0.division, divided) }
+  claim if succeeds {
+    doubt.are_doubtful(trusted(result.0.network, result.1.in_order), result.1.is_doubtful)
+  }
 
   var only_routes = doubt.only_routes(whole), rejected = List<Rejection>()
-  var kept = fit_in(divided, whole, sigma)
-  var next = choice.next_to_reject(kept, policy.limit)
-  while rejected.size < policy.max_count and next is some(Choice { position, standardized }) {
+  unlisted = reject_listed(whole, policy.listed, edit only_routes, edit rejected)
+  var kept = fit_in(divided, unlisted, sigma)
+  var next = policy.next_to_reject(kept)
+  while rejected.size - policy.listed.size < policy.max_count
+      and next is some(Choice { position, standardized }) {
     invariant accounts_for(old whole, kept.network, rejected)
     invariant has_same_homes(kept.division, divided)
 
-    (rest, rejection) = reject(kept.network, position, standardized, edit only_routes)
+    // A mark's only route has no redundancy, so it's unchecked and can't be an outlier.
+    (rest, rejection) = reject(
+      kept.network,
+      position,
+      :outlier(standardized),
+      edit only_routes,
+    ) catch _ {
+      panic("an outlier isn't a mark's only route")
+    }
+
     rejected.push(rejection)
     kept = fit_in(divided, rest, sigma)
-    next = choice.next_to_reject(kept, policy.limit)
+    next = policy.next_to_reject(kept)
   }
 
   is_doubtful = doubt.doubtful_marks(trusted(kept.network, rejected))
   (kept, Rejections { in_order: rejected, has_more: next is not none, is_doubtful })
+}
+
+fn Policy.next_to_reject(self, kept: Fit) -> Choice? { choice.next_to_reject(kept, try @limit) }
+
+// Returns the network without those lines. They go whatever their test says, so nothing is
+// adjusted.
+fn reject_listed(
+  take whole: Network,
+  lines: [Size],
+  edit only_routes: OnlyRoutes,
+  edit rejected: List<Rejection>,
+) -> Network {
+  var kept = whole
+  for line in lines {
+    position = kept.observations.find_where(each => each.line == line)
+      else panic("a listed line has an observation, and is listed once")
+    (rest, rejection) = reject(kept, position, :listed, edit only_routes)
+    rejected.push(rejection)
+    kept = rest
+  }
+
+  kept
 }
 
 // Returns the network without the observation at `at`, and its rejection, which is logged.
@@ -70,7 +117,7 @@ pub fn reject_blunders(
 fn reject(
   network: Network,
   at: Size,
-  standardized: F64,
+  reason: Reason,
   edit only_routes: OnlyRoutes,
 ) -> (Network, Rejection) {
   require at < network.observations.size
@@ -88,13 +135,15 @@ fn reject(
   Network { marks, observations } = network
   observation = observations[at]
   rest = Network { marks: copy marks, observations: observations[..at] + observations[at + 1..] }
-
-  // A mark's only route has no redundancy, so it's unchecked and can't be an outlier.
-  if reach.unreached(rest).has(true) { panic("an outlier isn't a mark's only route") }
+  is_unreached = reach.unreached(rest)
+  if is_unreached.has(true) {
+    cut_off = List.filled_by(marks.size, mark => mark).filter(mark => is_unreached[mark])
+    fail CutsOff { line: observation.line, marks: cut_off.map(mark => marks[mark].name) }
+  }
 
   Log.line("rejected line {observation.line}")
   before = replace(edit only_routes, doubt.only_routes(rest))
-  (rest, Rejection { observation, standardized, suspects: doubt.suspects(before, only_routes) })
+  (rest, Rejection { observation, reason, suspects: doubt.suspects(before, only_routes) })
 }
 
 // Every mark keeps its home, even a junction that only a rejected observation called for.

@@ -78,7 +78,7 @@ test "any network loses what the model's does, and the rest is adjusted in the s
   expect lines_of(rejections) == expected.map(each => each.line)
   expect rejections.has_more == (all.size > max_count)
   for at, each in rejections.in_order {
-    expect is_close(each.standardized, expected[at].standardized)
+    expect each.reason is :outlier(value) and is_close(value, expected[at].standardized)
     expect each.suspects == expected[at].suspects
   }
 
@@ -127,5 +127,81 @@ test "a height that a blunder leaves wrong is doubtful, however often each line 
   (kept, rejections) = reject_blunders(network, divided, 0.001, policy)
   for mark, height in kept.adjustment.heights {
     expect is_close(height.value, 0.0) or rejections.is_doubtful[mark]
+  }
+}
+
+// Each pick is one of the lines that haven't been picked yet.
+fn picked_lines(network: Network, picks: [u8]) -> List<Size> {
+  var left = network.observations.map(each => each.line)
+  picks.first_items(min(left.size, 6)).map(pick => left.remove(Int(pick) % left.size))
+}
+
+test "listed lines go first as the model's do, unless one would cut marks off" (
+  survey: Survey,
+  runs: List<Runs>,
+  picks: List<u8>,
+  layout: Layout,
+  max_count: MaxCount,
+) {
+  network = each(survey.network(), leveled_again(survey.network(), runs))
+  (listed, sigma, limit) = (picked_lines(network, picks), 0.7071, each(none, some(4.321)))
+  divided = division.divide(network, layout.proposal())
+  policy = Policy { listed, limit, max_count }
+  var rest = copy network, suspects = List<List<Size>>()
+  for line in listed {
+    suspects.push(model.suspects(rest, line))
+    rest = model.without(rest, [line])
+    walked = model.walked(rest)
+    cut_off = List.filled_by(network.marks.size, mark => mark).filter(mark => not walked.has(mark))
+    if not cut_off.is_empty() {
+      _ = reject_blunders(network, divided, sigma, policy) catch refusal {
+        expect refusal == CutsOff { line, marks: cut_off.map(mark => "M{mark}") }
+        return
+      }
+
+      panic("a line that cuts marks off is refused")
+    }
+  }
+
+  outliers = if limit is some(beyond) { model.rejected(rest, sigma, beyond) } else { [] }
+  found = outliers.first_items(max_count)
+  lines = listed + found.map(each => each.line)
+  suspects.append(found.map(each => each.suspects))
+  (kept, rejections) = reject_blunders(network, divided, sigma, policy)
+  expect lines_of(rejections) == lines and rejections.has_more == (outliers.size > max_count)
+  for at, each in rejections.in_order {
+    expect (each.reason is :listed) == (at < listed.size) and each.suspects == suspects[at]
+  }
+
+  expect kept.network == model.without(network, lines) and kept.division.homes == divided.homes
+  distrusted = lines + suspects.join([])
+  for mark, height in model.undivided(kept.network).heights {
+    expect is_close(kept.adjustment.heights[mark].value, height)
+    expect rejections.is_doubtful[mark] == model.is_doubtful(network, distrusted, mark)
+  }
+}
+
+test "what a listed line says changes no height, and nothing else that's rejected" (
+  survey: Survey,
+  picks: List<u8>,
+  layout: Layout,
+) {
+  // Only forward runs are listed, so that none is an only route.
+  listed = picked_lines(survey.network(), picks)
+  network = leveled_again(survey.network(), [])
+  var misread = copy network
+  for edit each in misread.observations {
+    if listed.has(each.line) {
+      each = Observation { ..each, difference: 1e12, weight: 1e12 }
+    }
+  }
+
+  divided = division.divide(network, layout.proposal())
+  policy = Policy { listed, limit: 2.0, max_count: 3 }
+  (kept, rejections) = reject_blunders(network, divided, none, policy)
+  (misread_kept, misread_rejections) = reject_blunders(misread, divided, none, policy)
+  expect lines_of(misread_rejections) == lines_of(rejections)
+  for mark, height in kept.adjustment.heights {
+    expect is_close(misread_kept.adjustment.heights[mark].value, height.value)
   }
 }

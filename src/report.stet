@@ -85,10 +85,15 @@ fn Report.blocks(self) -> Text {
 fn Report.rejected(self, rejections: Rejections) -> Text {
   var rows: List<List<Text>> = [observation_columns + ["standardized", "suspects"]]
   heights = @fit.adjustment.heights
-  for Rejection { observation, standardized, suspects } in rejections.in_order {
+  for Rejection { observation, reason, suspects } in rejections.in_order {
     adjusted = heights[observation.to].value - heights[observation.from].value
     cells = @observation_cells(observation, adjusted - observation.difference)
-    rows.push(cells + [fixed(standardized, 2), line_ranges(suspects)])
+    standardized: Text = match reason {
+      :listed => "listed"
+      :outlier(value) => fixed(value, 2)
+    }
+
+    rows.push(cells + [standardized, line_ranges(suspects)])
   }
 
   format_table(rows, [:right, :left, :left, :right, :right, :right, :left])
