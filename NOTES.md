@@ -64,7 +64,7 @@
 - The progress messages name each rejected line. Each that `--reject` finds takes about as long as
   one adjustment. Nothing is adjusted until all the listed lines have gone.
 - A number in `--reject-lines` is digits alone, with no sign or space, and may be of any size. Zeros
-  in front are ignored, so `7,07` has a number twice.
+  in front are ignored, so `7,07` has a number twice. A second `--reject-lines` adds to the first.
 - Every listed number with no observation on its line is named, before any line is rejected.
 - If rounding could change what's rejected next, that's settled by adjusting undivided. The progress
   messages say so, and that rejection takes a few times as long.

@@ -8,6 +8,7 @@ import ./fit { Fit }
 import ./grid
 import ./input { InvalidInput }
 import ./junctions { Junctions }
+import ./line_list
 import ./network { Network }
 import ./reach
 import ./rejection { Policy, Rejections }
@@ -71,18 +72,22 @@ claim never uses Stdout except [io.write_stdout, cli.read, cli.report]
 
 // Adjusts a leveling network by Helmert blocking.
 data Options {
-  observations: cli.File,  // CSV of from, to, difference (m), and length (km) or weight
-  benchmarks: cli.File,    // CSV of mark and height (m)
-  blocks: cli.File?,       // CSV of mark and block, to divide the marks by
-  grid: cli.File?,         // CSV of mark, x and y, to divide the marks along a grid
-  cells: grid.Cells?,      // rows and columns of the grid (default: by the number of marks)
-  sigma: Sigma?,           // standard error of 1 km or of weight 1, in mm (default: estimate it)
-  reject: Limit?,          // reject outliers standardized beyond this, one at a time
-  max_rejected: Count?,    // stop after this many rejections (default: 100)
+  observations: cli.File,    // CSV of from, to, difference (m), and length (km) or weight
+  benchmarks: cli.File,      // CSV of mark and height (m)
+  blocks: cli.File?,         // CSV of mark and block, to divide the marks by
+  grid: cli.File?,           // CSV of mark, x and y, to divide the marks along a grid
+  cells: grid.Cells?,        // rows and columns of the grid (default: by the number of marks)
+  sigma: Sigma?,             // standard error of 1 km or of weight 1, in mm (default: estimate it)
+  reject: Limit?,            // reject outliers standardized beyond this, one at a time
+  max_rejected: Count?,      // stop after this many rejections (default: 100)
+  reject_lines: List<Text>,  // reject the observations on these lines first, such as 14,9
 }
   where blocks is none or grid is none, "give --blocks or --grid, and not both",
     cells is none or grid is not none, "--cells needs --grid",
-    max_rejected is none or reject is not none, "--max-rejected needs --reject"
+    max_rejected is none or reject is not none, "--max-rejected needs --reject",
+    line_list.are_whole_numbers(reject_lines),
+    "--reject-lines takes whole numbers from 1 up, with single commas between",
+    not line_list.has_repeat(reject_lines), "--reject-lines has a number twice"
 
 type Sigma = F64 where 1e-12 <= it <= 1e12, "has to be from 1e-12 to 1e12"
 type Limit = F64 where 0.0 <= it <= 1e12, "has to be from 0 to 1e12"
@@ -98,7 +103,8 @@ Options is cli.Cli {
   cells as "--cells N",
   sigma as "--sigma MM",
   reject as "--reject LIMIT",
-  max_rejected as "--max-rejected N"
+  max_rejected as "--max-rejected N",
+  reject_lines as "--reject-lines LINES"
 }
 
 table Cause   | exit_code: u8 {
@@ -159,8 +165,23 @@ fn fit_kept(options: Options, take whole: Network, take divided: Division) -> (F
   proved require reach.is_reached(whole), divided.divides(whole)
 
   sigma = options.sigma.map(millimeters => millimeters / 1000.0)
-  limit = options.reject else return (Fit(whole, divided, sigma), none)
-  policy = Policy { limit, max_count: options.max_rejected else default_max_rejected }
+  if options.reject is none and options.reject_lines.is_empty() {
+    return (Fit(whole, divided, sigma), none)
+  }
+
+  listed = line_list.lines(options.reject_lines, whole) catch e {
+    file = options.observations.text()
+    messages: List<Text> =
+      e.numbers.map(number => "{file}: line {number} has no observation to reject")
+    fail Failure { cause: :refused, messages }
+  }
+
+  policy = Policy {
+    listed,
+    limit: options.reject,
+    max_count: options.max_rejected else default_max_rejected,
+  }
+
   (kept, rejections) = rejection.reject_blunders(whole, divided, sigma, policy) catch e {
     message = "line {e.line} can't be rejected, since it's the only route left to a benchmark"
     fail Failure { cause: :refused, messages: ["{message} from these marks: {name_list(e.marks)}"] }
