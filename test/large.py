@@ -169,16 +169,17 @@ def check_moved_benchmarks(title, pairs):
     assert len(wrong) > 3 and len(doubtful) < len(truth) / 100
 
 
-# An argument multiplies the first three networks' widths, for timing larger ones by hand.
-scale = int(sys.argv[1]) if len(sys.argv) > 1 else 1
-check("a city", mesh(220 * scale, 1))
-check("a country", mesh(40 * scale, 30))
-check("a hub", hub(220 * scale))
-check_rejecting("a city", mesh(155, 1), 20)
+if __name__ == "__main__":
+    # An argument multiplies the first three networks' widths, for timing larger ones by hand.
+    scale = int(sys.argv[1]) if len(sys.argv) > 1 else 1
+    check("a city", mesh(220 * scale, 1))
+    check("a country", mesh(40 * scale, 30))
+    check("a hub", hub(220 * scale))
+    check_rejecting("a city", mesh(155, 1), 20)
 
-# Two of these blunders are in lines that meet, and look like blunders in that mark's other two.
-check_rejecting("a country", mesh(30, 28), 21)
+    # Two of these blunders are in lines that meet, and look like blunders in that mark's other two.
+    check_rejecting("a country", mesh(30, 28), 21)
 
-one_way = mesh(21, 28)
-check_moved_benchmarks("a country leveled one way", one_way)
-check_moved_benchmarks("a country leveled both ways", one_way + [(b, a) for a, b in one_way])
+    one_way = mesh(21, 28)
+    check_moved_benchmarks("a country leveled one way", one_way)
+    check_moved_benchmarks("a country leveled both ways", one_way + [(b, a) for a, b in one_way])
