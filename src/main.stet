@@ -197,6 +197,17 @@ fn run(options: Options) {
       and messages == refusal.parts.map(names => unreached_message(names))
   }
 
+  // The lines that are reported as listed are just those that the surveyor listed, in that order.
+  claim before Report.text(shown) {
+    match shown.rejections {
+      some(rejections) => any lines: List<Size> {
+        line_list.are_read_as(options.reject_lines, lines)
+          and rejection.starts_with_listed(rejections.in_order, lines)
+      }
+      none => options.reject_lines.is_empty()
+    }
+  }
+
   // A run only succeeds if all of the report was written.
   claim if succeeds { io.write_stdout returned _ }
 

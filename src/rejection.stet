@@ -42,6 +42,31 @@ pub spec fn accounts_for(whole: Network, kept: Network, rejected: [Rejection]) -
   }
 }
 
+// Whether the first rejections are of those lines, in that order, and just they are called listed.
+pub spec fn starts_with_listed(rejected: [Rejection], lines: [Size]) -> Bool {
+  lines.size <= rejected.size and every at, each in rejected {
+    if at < lines.size {
+      each.reason is :listed and each.observation.line == lines[at]
+    } else {
+      each.reason is :outlier(_)
+    }
+  }
+}
+
+// Whether there are marks with no benchmark among them, that only those lines lead out of.
+spec fn would_cut_off(network: Network, lines: [Size]) -> Bool {
+  any group: List<Bool> {
+    group.size == network.marks.size
+      and group.has(true)
+      and (every at, mark in network.marks {
+        if group[at] { mark.fixed_height is none }
+      })
+      and every each in network.observations {
+        group[each.from] == group[each.to] or lines.has(each.line)
+      }
+  }
+}
+
 pub spec fn has_same_homes(a: Division, b: Division) -> Bool {
   a.block_names == b.block_names and a.homes == b.homes
 }
@@ -62,6 +87,17 @@ pub fn reject_blunders(
     doubt.are_doubtful(trusted(result.0.network, result.1.in_order), result.1.is_doubtful)
   }
 
+  claim if succeeds { starts_with_listed(result.1.in_order, policy.listed) }
+  claim if succeeds and policy.limit is none {
+    result.1.in_order.size == policy.listed.size and not result.1.has_more
+  }
+
+  claim if succeeds and result.1.has_more {
+    result.1.in_order.size >= policy.listed.size + policy.max_count
+  }
+
+  claim if fails { would_cut_off(whole, policy.listed) }
+
   var only_routes = doubt.only_routes(whole), rejected = List<Rejection>()
   unlisted = reject_listed(whole, policy.listed, edit only_routes, edit rejected)
   var kept = fit_in(divided, unlisted, sigma)
@@ -70,6 +106,8 @@ pub fn reject_blunders(
       and next is some(Choice { position, standardized }) {
     invariant accounts_for(old whole, kept.network, rejected)
     invariant has_same_homes(kept.division, divided)
+    invariant starts_with_listed(rejected, policy.listed)
+    invariant if policy.limit is none { next is none and rejected.size == policy.listed.size }
 
     // A mark's only route has no redundancy, so it's unchecked and can't be an outlier.
     (rest, rejection) = reject(
@@ -100,8 +138,26 @@ fn reject_listed(
   edit only_routes: OnlyRoutes,
   edit rejected: List<Rejection>,
 ) -> Network {
+  proved require reach.is_reached(whole), rejected.is_empty()
+
+  claim if succeeds {
+    reach.is_reached(result) and accounts_for(whole, result, rejected)
+  }
+
+  claim if succeeds {
+    starts_with_listed(rejected, lines) and rejected.size == lines.size
+  }
+
+  claim if fails { would_cut_off(whole, lines) }
+
   var kept = whole
-  for line in lines {
+  for at, line in lines {
+    invariant reach.is_reached(kept) and accounts_for(old whole, kept, rejected)
+    invariant starts_with_listed(rejected, lines[..at]) and rejected.size == at
+    invariant every each in (old whole).observations {
+      lines.has(each.line) or any other in kept.observations { identical(other, each) }
+    }
+
     position = kept.observations.find_where(each => each.line == line)
       else panic("a listed line has an observation, and is listed once")
     (rest, rejection) = reject(kept, position, :listed, edit only_routes)
@@ -129,6 +185,7 @@ fn reject(
         network.observations[..at] + network.observations[at + 1..],
       )
       and identical(result.1.observation, network.observations[at])
+      and identical(result.1.reason, reason)
       and reach.is_reached(result.0)
   }
 
