@@ -191,6 +191,8 @@ fn reject(
 
   Network { marks, observations } = network
   observation = observations[at]
+
+  // allow(slow-guard): It's one pass over the observations, and each rejection makes several anyway.
   rest = Network { marks: copy marks, observations: observations[..at] + observations[at + 1..] }
   is_unreached = reach.unreached(rest)
   if is_unreached.has(true) {
