@@ -87,6 +87,17 @@ pub spec fn Division.divides(self, network: Network) -> Bool {
     }
 }
 
+// Whether dividing `network` by these homes would call for no more junctions.
+pub spec fn Division.suits(self, network: Network) -> Bool {
+  @homes.size == network.marks.size
+    and (every each in network.observations {
+      not are_different_blocks(@homes[each.from], @homes[each.to])
+    })
+    and every index, mark in network.marks {
+      if mark.fixed_height is not none { @homes[index] is :junctions }
+    }
+}
+
 // Whether an observation of `mark` crosses between two of the proposed blocks.
 spec fn is_on_border(network: Network, proposed: [Home], mark: Int) -> Bool {
   proposed.size == network.marks.size and any each in network.observations {

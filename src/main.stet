@@ -208,6 +208,15 @@ fn run(options: Options) {
     }
   }
 
+  // Without --reject, nothing else is rejected, and nothing is said to be left.
+  claim before Report.text(shown) {
+    if options.reject is none and shown.rejections is some(rejections) {
+      not options.reject_lines.is_empty()
+        and not rejections.has_more
+        and every each in rejections.in_order { each.reason is :listed }
+    }
+  }
+
   // A run only succeeds if all of the report was written.
   claim if succeeds { io.write_stdout returned _ }
 

@@ -207,9 +207,10 @@ fn reject(
 
 // Every mark keeps its home, even a junction that only a rejected observation called for.
 fn fit_in(divided: Division, take rest: Network, sigma: F64?) -> Fit {
-  proved require reach.is_reached(rest)
+  proved require reach.is_reached(rest), divided.suits(rest)
 
   claim identical(result.network, rest)
+  claim has_same_homes(result.division, divided)
 
   proposal = Proposal { block_names: copy divided.block_names, homes: copy divided.homes }
   redivided = division.divide(rest, proposal)
