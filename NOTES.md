@@ -2,10 +2,10 @@
 
 ## Open questions about the spec
 - What should `--reject-lines` do with a line that's some mark's only route to the benchmarks, by
-  itself or once the lines listed before it have gone? Its ticket rejects every listed line, but rule
-  8 says that rejecting never cuts a mark off. For now the run is refused with exit 1 and no report,
-  and the message names the first such line and the marks that depend on it. Keeping the line
-  instead would give heights that rest on a line known to be bad.
+  itself or once the lines listed before it have gone? Its ticket rejects every listed line, but
+  rule 8 says that rejecting never cuts a mark off. For now the run is refused with exit 1 and no
+  report, and the message names the first such line and the marks that depend on it. Keeping the
+  line instead would give heights that rest on a line known to be bad.
 
 ## Rules that must always hold
 1. My heights are those of a single undivided adjustment, to within 0.001 mm, however the marks are

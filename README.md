@@ -3,7 +3,8 @@
 Adjusts a leveling network by least squares. It splits the network into blocks, reduces them in
 parallel to their junction marks, solves the junction system, and recovers each block's heights. It
 reports every mark's height and standard error, and every residual, with outliers flagged. It can
-also reject blunders, adjust without them, and say what to level again.
+also reject blunders that it finds or that you list, adjust without them, and say what to level
+again.
 
 **The heights agree with a single undivided solution to within 0.001 mm,** however the marks are
 divided and whatever order the blocks finish in. If a height or a difference is over 10 km, that
@@ -22,6 +23,9 @@ becomes one part in 10^10 of the largest. They're printed to 0.01 mm, a benchmar
 
     # Without the blunders
     out/helmert examples/observations.csv examples/benchmarks.csv --sigma 1 --reject 0
+
+    # Without a line that you know is bad
+    out/helmert examples/observations.csv examples/benchmarks.csv --reject-lines 13
 
 With neither `--blocks` nor `--grid`, the network is one block. The report goes to standard output,
 and each block's progress to standard error. The example has a blunder of 30 mm on line 13.
@@ -71,7 +75,7 @@ summary then says if there's more to reject.
 
 The report is of the kept observations, and tells you what to level again:
 - **Rejected** lists what went, in order. Each has its residual from the final heights, and its
-  standardized residual as it was when rejected.
+  standardized residual as it was when rejected, or `listed` if you named it (see below).
 - **Suspects** are the kept lines that a rejection turned into the only route from some mark to the
   benchmarks, and every line of each section that it turned into one. Along a line of sections the
   data can't say which is wrong, so level these again too.
@@ -93,6 +97,28 @@ And if a benchmark that has moved keeps a loop of its own, it and that loop's ma
 
 Each rejection takes about as long as one adjustment. If rounding could change which line goes, as
 it can with extreme weights, that's settled by adjusting undivided, and takes a few times as long.
+
+## Rejecting lines that you know are bad
+
+`--reject-lines LINES` rejects the observations on those lines, whatever their test says, and keeps
+a record of them in the report. LINES is line numbers as the report gives them, with commas between,
+such as `6` or `14,9`. They go first, in the order given, and a second `--reject-lines` adds more.
+
+Each is a rejection like any other, with its row under Rejected, its suspects and any doubtful
+marks. Its row says `listed` under `standardized`. Without `--reject` nothing else goes, though
+outliers are still flagged. With it, that goes on from what's left, and the listed lines don't count
+toward `--max-rejected`.
+
+There's no report if the list is wrong:
+- It exits with 2 if LINES isn't whole numbers from 1 up with single commas between, or has one
+  twice.
+- It exits with 1 if a number has no observation on its line, and gives that number.
+- It exits with 1 if **a listed line is the only route left from some marks to the benchmarks,** as
+  a spur's last line is, and names the line and those marks. They'd have no height without it. Level
+  it again, or delete those marks' observations.
+
+Nothing is adjusted until they've all gone. Finding each one's suspects takes about 0.3 s in a
+network of 850,000 observations.
 
 ## What's proved, and what's tested
 
@@ -121,8 +147,14 @@ Proved, for every run that gets that far:
   network only succeeds if the report was written. That the solutions are right, and that the right
   numbers are read from them, is only tested.
 - **Kept or rejected.** The report is given each observation that was read exactly once, as kept or
-  as rejected, and its heights come from an adjustment of the kept ones alone. Without `--reject`,
-  all are kept. Printing the rows is only tested.
+  as rejected, and its heights come from an adjustment of the kept ones alone. Without `--reject` or
+  `--reject-lines`, all are kept. Printing the rows is only tested.
+- **Listed lines.** The first rejections that the report is given are those of the numbers that you
+  listed, in your order, and just they are marked as listed. Without `--reject`, there are no
+  others, and none is said to be left. A list is only refused for a number that has no observation,
+  or if its lines together would cut some mark off, and no heights come from a network with a mark
+  cut off. Splitting LINES into numbers, checking its form and wording a refusal are only tested,
+  and so is that the listed lines don't count toward `--max-rejected`.
 - **Doubtful marks.** Given the suspects that are listed, exactly the marks described above are
   found doubtful. Finding the suspects, and printing the flags, are only tested.
 
@@ -145,6 +177,9 @@ Only tested:
   run in four divisions each, and compared with exact fractions. Twenty blunders are planted in each
   of two networks of 48,000 observations, and the results have to be those of deleting the rejected
   lines by hand.
+- **A listed line's suspects, and what `--reject` finds after it.** Generated networks and lists are
+  compared with the slow model. In networks of 48,000 observations, listing lines has to give the
+  results of deleting them, and listing those that `--reject` finds has to give its report.
 - **That a height left wrong by a large blunder in a loop is doubtful.** Generated networks, with
   one to three runs of each line, get up to three blunders and are compared with their true heights.
   So is a national network with three benchmarks that have moved, leveled one way and both ways.
@@ -154,5 +189,5 @@ Only tested:
 
 Checked on every run: each block was added exactly once before the junction system is solved. The
 check is proved to come first. And after each rejection, every mark still has a route to a
-benchmark, or the run stops with no report. A mark's only route is unchecked, and so isn't rejected,
-but that rests on the arithmetic.
+benchmark, or the run stops with no report. A mark's only route is unchecked, and so `--reject`
+doesn't pick it, but that rests on the arithmetic.
