@@ -122,45 +122,43 @@ network of 850,000 observations.
 
 ## What's proved, and what's tested
 
-Proved, for every run that gets that far:
+The proofs cover the bookkeeping, and not the arithmetic. They start from what was read, and end at
+what's handed to the report. So reading the files and options, printing the report and messages, and
+the exit codes are only tested. No proof rules out a crash.
+
+Proved:
 - **Unreached marks.** A network is refused as unreached exactly when some mark has no route to a
-  benchmark, and nothing is adjusted unless every mark has one. The refusal has one list of names
-  for each unreached part, with all of that part's marks, once each, and no others. Joining the
-  names into a line, and printing it, are only tested.
+  benchmark, and nothing is adjusted unless every mark has one. The refusal names each unreached
+  part's marks, once each, and no others.
 - **The division.** Every mark is interior to exactly one block, or is a junction. No observation
-  joins the interiors of two blocks, and each is given to exactly one block or to the junction
-  system. A mark stays in the block that was proposed for it, unless it's a benchmark or one of its
-  observations crosses to another block. That same division is the one that the reported heights
-  come from, and rejecting changes no block and no mark's role. Making the proposal from your file
-  or the grid is only tested, and so is that a crossing takes just one of its ends for a junction.
-- **The junction system.** It's always the sum of the equations that have been added to it, to the
-  bit and in the order that they came. A block's task adds each of its reduced equations once, and
-  only then is the block called finished, and nothing else adds any. What's solved is that sum, with
-  the observations between junctions. Here and in a block, there are as many equations as there are
-  observations that aren't between two benchmarks. That one block's additions can't be interrupted
-  by another task rests on an atomic block, which a proof can't see, so it's only tested.
-- **Benchmarks.** A mark is a benchmark just if it was read as one. The adjustment gives it the
-  height that was read, to the bit, and no error of its own. Reading that number and printing it are
-  only tested.
-- **Nothing is left blank.** Every mark and every observation gets an estimate from the solution of
-  its own block or of the junction system, and the report is made from those. A run that adjusts a
-  network only succeeds if the report was written. That the solutions are right, and that the right
-  numbers are read from them, is only tested.
-- **Kept or rejected.** The report is given each observation that was read exactly once, as kept or
-  as rejected, and its heights come from an adjustment of the kept ones alone. Without `--reject` or
-  `--reject-lines`, all are kept. Printing the rows is only tested.
-- **Listed lines.** The first rejections that the report is given are those of the numbers that you
-  listed, in your order, and just they are marked as listed. Without `--reject`, there are no
-  others, and none is said to be left. A list is only refused for a number that has no observation,
-  or if its lines together would cut some mark off, and no heights come from a network with a mark
-  cut off. Splitting LINES into numbers, checking its form and wording a refusal are only tested,
-  and so is that the listed lines don't count toward `--max-rejected`.
-- **Doubtful marks.** Given the suspects that are listed, exactly the marks described above are
-  found doubtful. Finding the suspects, and printing the flags, are only tested.
+  joins the interiors of two blocks, and each is assigned to exactly one block or to the junction
+  system. A mark stays in its block, unless it's a benchmark or one of its observations crosses to
+  another block. The heights come from that division, and rejecting changes no block and no mark's
+  role. Finding each mark's block from your file or the grid is only tested, and so is that a
+  crossing makes a junction of just one end.
+- **The junction system** is the sum of what the blocks have added to it. A block adds each of its
+  reduced equations once, and only then counts as finished. Nothing else adds any. What's solved is
+  that sum, with the observations between junctions. That a block's equations take in all of its
+  observations is only tested, and so is that it adds them in one step.
+- **Benchmarks.** A mark is a benchmark exactly when it was read as one. It keeps the height that
+  was read, and the adjustment gives it no error.
+- **Nothing is left blank.** Every mark gets a height, and every kept observation a residual, from
+  the solution of its own block or of the junction system. A run only succeeds if its report was
+  written.
+- **Kept or rejected.** The report gets each observation exactly once, as kept or as rejected, and
+  a rejected one has no part in any height. Without `--reject` or `--reject-lines`, all are kept.
+- **Listed lines.** The lines that you list are rejected first, in your order, and only they are
+  marked `listed`. Without `--reject`, nothing else goes, and the report isn't told that there's
+  more to reject. You get no heights if a number has no observation, or if the lines would cut a
+  mark off, and neither of those two checks refuses a good list. It's only tested that nothing else
+  refuses one, that a refusal names the right lines and marks, and that listed lines don't count
+  toward `--max-rejected`.
+- **Doubtful marks.** Given the suspects, the marks found doubtful are exactly those described under
+  "Rejecting blunders". Finding the suspects is only tested.
 
 Only tested:
-- **The arithmetic, and so the tolerance.** No proof says that an observation becomes the right
-  misclosure or equation, or that reducing, solving and recovering are right.
+- **The arithmetic, and so the tolerance.** No proof says that a height, a standard error or a
+  residual is the right number.
   - Generated networks of 9 and of 120 marks are compared with a dense undivided solution,
     unrounded. The small ones finish in each order of three blocks, and the others in random orders
     of up to 12.
