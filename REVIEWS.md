@@ -68,3 +68,86 @@ Each of these follows the rules as written, but could hurt a user. The worst is 
    - Two spellings of Mühle that print alike open a loop, which hides a misclosure of 500 mm.
 7. **The open question in NOTES.md stands.** On the example, `--reject-lines 3,5,8` is refused for
    cutting off Depot, so there's no report of the other marks either.
+
+## 2027-01-07, of 8f84b1f
+
+A second review of the same code, where the first didn't look. Two more bugs: the default grid can
+take minutes, and the summary can name the wrong line as the worst. I found no panic, and no height
+that the rules say is wrong. The bug and the questions above still stand.
+
+### What I tried
+- Twelve networks of 60,000 to 96,000 observations, each undivided, on the default grid and with
+  `--cells 30`: corridors, shuffled and triangulated meshes, base stations with thousands of lines,
+  every pair of 400 marks, and mistyped or zeroed coordinates. Printed heights and errors agreed in
+  every run that finished. Three were stopped at 40 s. One is bug 1. Two were of a mesh with 2,000
+  lines between random marks, which took 11 s on the default grid, and is like no leveling.
+- The summary's worst line against the first that `--reject 0` takes, in 1,000 small networks with
+  one blunder and sections of 0.1 to 3 km. They always agreed. Bug 2 takes a shorter section.
+- 30 runs of 144 blocks with rejections, on one, two and four cores, built and released. The reports
+  were identical, and the progress had each block once in each adjustment. A signal during the
+  adjustment ends the run at once, with no report.
+- A refusal of 50,000 parts to a slow reader, and one of 200,001 marks. Neither was cut short. A
+  full or closed standard error doesn't cost the report.
+- UTF-16, Windows-1252, semicolons, bare CRs, stray quotes, a trailing Ctrl-Z or NULs, and two
+  observations files joined with both headers. All were refused. Repeated options and the largest
+  `--cells` and `--max-rejected` did no harm.
+
+### Bugs
+1. **The default grid takes minutes and gigabytes on a narrow network that runs along an axis.** A
+   railway, road or tunnel is like that when its x and y are chainage and offset. This one has a
+   pair of marks every 25 m for 200 km, and 23,998 observations:
+
+       awk -v n=8000 'BEGIN {
+         print "from,to,difference,length" > "o.csv"; print "mark,x,y" > "g.csv"
+         print "mark,height\nL0,100" > "b.csv"
+         for (i = 0; i < n; i++) {
+           print "L" i "," 25 * i ",0\nR" i "," 25 * i ",10" > "g.csv"
+           print "L" i ",R" i ",0.02,0.01" > "o.csv"
+           if (i) print "L" i - 1 ",L" i ",0.01,0.025\nR" i - 1 ",R" i ",0.01,0.025" > "o.csv"
+         } }'
+       tmp/main o.csv b.csv --grid g.csv
+
+   It should take a second at most. It takes 0.1 s undivided, in blocks of 25 km, or on the default
+   grid with the coordinates turned by one degree. The program took 133 s and 1.9 GB (127 s when
+   released), and made junctions of 8,001 of the 16,000 marks. The heights are right. Half the
+   length takes 39 s, and six rows of 3,000 marks take 79 s. README.md warns of blocks with many
+   junctions, and NOTES.md says that a division is followed, but here the program chose the division.
+2. **The summary can call a good line the worst, when the blunder is in another.** Adjust this with
+   no options, and with `A,100` as the only benchmark. Line 3 was misread by a meter.
+
+       from,to,difference,length
+       A,B,1.0000,0.05
+       B,A,-2.0000,0.05
+       B,C,3.0004,20
+       C,B,-2.9990,20
+       C,A,-4.0012,20
+       A,C,3.9995,20
+
+   It should say "the worst on line 3". In exact fractions, that line's standardized residual is
+   2.0000 and line 2's is 1.9950, which is far from NOTES.md's tie of one part in a million. The
+   other four lines agree with line 2, and `--reject 0` takes line 3. The program says "the worst on
+   line 2", and prints 2.00 for both. README.md says to "deal with the worst first, as `--reject`
+   does", but `--reject-lines 2` leaves B at 101.99751, a meter high and not doubtful. That report
+   does flag line 3.
+
+### For the owner to decide
+Each of these follows the rules as written. The first three use the example. In 1 and 2, its line 13
+is mended to 24.6007.
+
+1. **One spur hides a benchmark that has moved.** Raise Summit to 61.9750, add the benchmark
+   `Depot,6.0483`, and give `--sigma 1 --reject 0`. Both of Summit's lines go, and it's DOUBTFUL.
+   Now add the observation `Summit,Witness,0.5000,0.02`. The same two go, but there are 0 doubtful
+   marks, and Witness is 100 mm high with an error of 0.14 mm. That's rule 9, since Summit keeps a
+   line, though the line checks nothing. README.md only warns of a loop, and many benchmarks have a
+   witness mark. Should a spur count as a benchmark's observation?
+2. **Without `--sigma`, a benchmark that's wrong by any amount can pass.** With Summit a meter high,
+   and `--reject 0`, there are 0 outliers, rejections and doubtful marks, and Tower is 0.73 m high.
+   It's the same if the file is cut short at `Summit,6`, which puts Tower 41 m low. The only sign is
+   a sigma of 213 or 11,903 mm, and errors to match. README.md says that a blunder stays if it's
+   "too small to stand out". Should a sigma that no leveling has be called out?
+3. **Rows that are commented out with `#` still count.** Put one in front of lines 10 and 13. They
+   become lines from a new mark, `#Bridge`, so the blunder stays in, and School is 3.5 mm from where
+   deleting them puts it. An undivided run exits with 0, though it does flag outliers. Should such a
+   name be refused?
+4. **README.md doesn't say that the files have to be UTF-8.** One that's saved in Windows-1252, with
+   a mark called Mühle, exits with 2 and "it isn't UTF-8 text", and no line is named.
