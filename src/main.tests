@@ -1552,3 +1552,50 @@ test "the progress names each listed line, and the blocks are adjusted once" wit
     expect log.count("block west: heights recovered") == 1
   })
 }
+
+// The town's observations with a column of notes, which are blank unless `notes` has that line.
+fn noted_town(notes: [(Int, Str)], line_end: Str) -> Text {
+  var text = ""
+  for at, row in town_observations.lines() {
+    note = if at == 0 { "note" } else { notes.first_where(each => each.0 == at + 1)?.1 else "" }
+    text.add("{row},{note}{line_end}")
+  }
+
+  text
+}
+
+fn line_break_refusal(file: Str, line: Int) -> CommandResult {
+  CommandResult {
+    exit_code: 1,
+    stderr: "helmert: {file}:{line}: a cell has a line break in it, "
+      + "and a ditto mark (\") may be the cause\n",
+  }
+}
+
+test "ditto marks in the observations are refused" with scenarios {
+  with_tool(() => {
+    write_town()
+    write_file("town.csv", noted_town([(11, "windy"), (12, "\""), (13, "\"")], "\n"))
+    expect run_command("town.csv fixed.csv --sigma 1") == line_break_refusal("town.csv", 12)
+  })
+}
+
+test "ditto marks in the benchmarks are refused" with scenarios {
+  with_tool(() => {
+    write_town()
+    write_file("fixed.csv", "mark,height,note\nHarbor,3.4120,\"\nSummit,61.8750,\"\n")
+    expect run_command("town.csv fixed.csv --sigma 1") == line_break_refusal("fixed.csv", 2)
+  })
+}
+
+test "quoted notes on one line change nothing, even a spreadsheet's ditto marks" with scenarios {
+  with_tool(() => {
+    write_town()
+    ditto = "\"\"\"\""
+    write_file(
+      "noted.csv",
+      noted_town([(11, "\"windy, and wet\""), (12, ditto), (13, ditto)], "\r\n"),
+    )
+    expect report_of("noted.csv fixed.csv --sigma 1") == report_of("town.csv fixed.csv --sigma 1")
+  })
+}
