@@ -29,8 +29,8 @@
    some mark to the benchmarks, and every observation of each section that it turned into one,
    however the marks are divided. A section is all the kept observations between the same two
    marks, in either direction, anywhere in the file.
-10. Every observation is reported exactly once, as kept or as rejected, and a rejected one has no
-    part in any final height.
+10. If I get a report, every line of my observations after the header, unless it's empty, is in it
+    exactly once, as kept or as rejected. A rejected one has no part in any final height.
 11. A line that's reported as `listed` is one that I listed, and has no part in any height.
 
 ## Other rules that a user would notice
@@ -39,6 +39,9 @@
   leaves it out.
 - Names are compared exactly, but for the spaces around them, so names that only look alike are
   separate marks. A column's name may be in any case.
+- A line with nothing but commas and blank cells is empty, and is skipped.
+- A line break in a cell is an LF or a CR. A ditto mark with no quote after it in the file is
+  refused at its line too, as a quote that isn't closed.
 - In a list of marks, a name with a comma or a quote in it is quoted, as in CSV.
 - No number may be beyond 1e12, and a length, a weight or `--sigma` has to be at least 1e-12, so
   that the arithmetic can't overflow.

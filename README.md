@@ -42,6 +42,11 @@ The files are CSV with a header. Columns may be in any order, and others are ign
 The last two have to list every mark but the benchmarks, which are always junctions. Where an
 observation crosses between blocks, one of its ends becomes a junction too.
 
+**Each row has to be on one line, so don't type ditto marks.** To CSV, a lone `"` on two rows is one
+cell that takes in all that's between them, just like a note of several lines. So in any of the
+files, a cell with a line break in it is refused, even in a column that's ignored, and the message
+gives the line where its row begins. A quoted cell on one line is fine, such as `"windy, and wet"`.
+
 **Names are compared exactly,** but for the spaces around them, so beware of look-alikes. An ü typed
 as one character and as two, or a name with an invisible character in it, makes two marks that print
 alike. `--blocks` and `--grid` refuse the one that isn't listed, but an undivided run doesn't.
@@ -183,7 +188,8 @@ Only tested:
   So is a national network with three benchmarks that have moved, leveled one way and both ways.
 - The outlier tests, the grid, reading the files and laying out the report. Generated surveys go
   through the whole command, and each printed height, residual and refusal is compared with a
-  model's.
+  model's. Generated notes are typed into each file, which has to be read in full or refused, and a
+  report has to have each line of the observations once.
 
 Checked on every run: each block was added exactly once before the junction system is solved. The
 check is proved to come first. And after each rejection, every mark still has a route to a

@@ -8,6 +8,8 @@ import ./network { Mark, Network, Observation }
 const max_magnitude = 1e12
 const min_magnitude = 1e-12
 
+const line_breaks = ascii_set("\r\n")
+
 pub data InvalidInput { line: Size, message: Text }
 
 type Row { header: [Text], cells: [Text], line: Size }
@@ -121,11 +123,33 @@ fn each_row(text: Str, required: [Str], optional: [Str], handle: fn(Row) fails I
 
 // Skips empty rows, which a spreadsheet writes as lines of commas. Returns false at the end.
 fn next_row(edit reader: csv.Reader) -> Bool {
-  while (reader.next() catch e { fail malformed(e.line, e.kind) }) {
+  while read_row(edit reader) {
     if not reader.row.all(each => each.is_blank()) { return true }
   }
 
   false
+}
+
+// A row has to be on one line. CSV takes two ditto marks for the quotes around one cell, which
+// would swallow the rows between them, and that can't be told from a note of several lines.
+fn read_row(edit reader: csv.Reader) -> Bool {
+  has_row = reader.next() catch e {
+    // A mistake below the row's first line is only there because a quote was left open.
+    fail if e.line > reader.line { line_break(reader.line) } else { malformed(e.line, e.kind) }
+  }
+
+  if has_row and reader.row.any(each => each.bytes.find_in(line_breaks) is not none) {
+    fail line_break(reader.line)
+  }
+
+  has_row
+}
+
+fn line_break(line: Size) -> InvalidInput {
+  InvalidInput {
+    line,
+    message: "a cell has a line break in it, and a ditto mark (\") may be the cause",
+  }
 }
 
 fn malformed(line: Size, kind: csv.ErrorKind) -> InvalidInput {

@@ -64,6 +64,22 @@ test benchmarks_outcome {
   "mark,height\nA,1\n A ,2" => "3: A is listed twice"
 }
 
+test "a line break is refused in any cell, at the line where its row begins" {
+  (text, line) = each(
+    ("mark,height,\"\nA,1,\"\n", 1),
+    ("mark,height\n\n\"A\nB\",1\n", 3),
+    ("mark,height\nA,\"1\r\n\"\n", 2),
+    ("mark,height\nA,\"1\r\"\n", 2),
+    // These rows are also empty, too long, or end at another cell's opening quote.
+    ("mark,height\nA,1\n\"\n\",\n", 3),
+    ("mark,height\nA,1,\"\nB,2,\"\n", 2),
+    ("mark,height,note\nA,1,\"\nB,2,\nC,3,\"brass\"\n", 2),
+  )
+
+  expect benchmarks_outcome(text)
+    == "{line}: a cell has a line break in it, and a ditto mark (\") may be the cause"
+}
+
 test "columns that aren't used may share a name, and those that are may not" {
   expect benchmarks_outcome("mark,note,height,Note\nA,brass,1,1987\n") == "accepted"
   expect benchmarks_outcome("mark,height, , \nA,1,,\n") == "accepted"

@@ -1511,9 +1511,9 @@ test "a second --reject-lines adds to the first, and zeros in front are ignored"
   })
 }
 
-test "a listed number counts blank lines, and all those of a quoted cell" with scenarios {
+test "a listed number counts blank lines and empty rows" with scenarios {
   with_tool(() => {
-    write_file("lines.csv", "from,to,difference,length,note\nA,B,1,1,\"wet\nrod\"\n\nA,B,2,1,\n")
+    write_file("lines.csv", "from,to,difference,length,note\nA,B,1,1,\"wet\"\n,,,,\n\nA,B,2,1,\n")
     expect section(report_of("lines.csv fixed.csv --reject-lines 5"), "Rejected")[1..]
       == ["5 A B 2.00000 -1000.00 listed 2"]
     for line in [3, 4] {
