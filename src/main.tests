@@ -1681,3 +1681,36 @@ test "any report has each line that isn't empty exactly once, as kept or as reje
     expect lines.sorted() == expected
   })
 }
+
+test "the worst outlier is the misread line, though a good one prints the same" with scenarios {
+  with_tool(() => {
+    write_file(
+      "lines.csv",
+      """
+        from,to,difference,length
+        A,B,1.0000,0.05
+        B,A,-2.0000,0.05
+        B,C,3.0004,20
+        C,B,-2.9990,20
+        C,A,-4.0012,20
+        A,C,3.9995,20
+
+        """,
+    )
+    report = report_of("lines.csv fixed.csv")
+    expect report.contains("2 standardized beyond 1.98, the worst on line 3\n")
+    expect section(report, "Residuals")[1..3]
+      == ["2 A B 1.00000 499.38 0.501 2.00 OUTLIER", "3 B A -2.00000 500.62 0.501 2.00 OUTLIER"]
+  })
+}
+
+test "the worst of a loop's outliers, which all tie, is the earliest" with scenarios {
+  with_tool(() => {
+    write_file(
+      "lines.csv",
+      "from,to,difference,length\nA,S,0.5000,1\nA,B,1.0003,0.7\nB,C,2.0301,2.9\nC,A,-3.0000,1.3\n",
+    )
+    report = report_of("lines.csv fixed.csv --sigma 1")
+    expect report.contains("3 standardized beyond 3.29, the worst on line 3\n")
+  })
+}
