@@ -1714,3 +1714,38 @@ test "the worst of a loop's outliers, which all tie, is the earliest" with scena
     expect report.contains("3 standardized beyond 3.29, the worst on line 3\n")
   })
 }
+
+// The model rejects the largest outlier first, or the earliest that ties with it.
+fn expect_worst_goes_first(network: Network, proposal: Proposal) {
+  first = model.rejected(network, 0.001, 0.0).first()?.line
+  with_tool(() => {
+    write_survey(network, proposal)
+    report = report_of("lines.csv fixed.csv --blocks blocks.csv --sigma 1")
+    named = report.cut_text(", the worst on line ").1?.cut('\n').0
+    expect named == first.map(line => "{line}")
+  })
+}
+
+test "the worst outlier of any network is the one to reject first" (survey: Survey, layout: Layout)
+    with scenarios {
+  expect_worst_goes_first(survey.network(), layout.proposal())
+}
+
+type Steps = Int where -4 <= it <= 4
+type FewMisses = List<(Steps, Bool)> where 2 <= it.size <= 5
+
+test "the worst outlier is the one to reject first, however close the others are" (
+  misses: FewMisses,
+) with scenarios {
+  // In meters, so these are right at the limit, well beyond it, and printed with many digits.
+  size = each(0.0032905, 0.01, 50.0)
+
+  // With the smallest, three steps apart is a tie and four isn't.
+  step = each(3e-7, 3e-5, 3e-3)
+  lines = misses.map(((steps, is_low)) => {
+    samples.observe(0, 1, size * (1.0 + step * F64(steps)) * if is_low { -1.0 } else { 1.0 })
+  })
+
+  network = samples.network_of(2, [(0, 0.0), (1, 0.0)], lines)
+  expect_worst_goes_first(network, division.one_block(network))
+}
