@@ -63,6 +63,8 @@ refused, 2 for a wrong option or a file that can't be read, and 3 if the report 
 - **OUTLIER** marks a residual that a good observation would reach one time in 1,000, by Baarda's
   test with `--sigma`, and by Pope's without. It still counts in the adjustment. A blunder can get
   its neighbors flagged, or hide a smaller one, so deal with the worst first, as `--reject` does.
+- **The worst**, in the summary, is the outlier whose standardized residual is largest in size,
+  before it's rounded for printing. Of those that tie, it's the earliest line.
 - **unchecked** marks one that can't be tested, such as the only line to a mark.
 
 On four cores, a square mesh of 96,000 observations takes about a second, and one of 870,000 takes
@@ -180,6 +182,8 @@ Only tested:
   run in four divisions each, and compared with exact fractions. Twenty blunders are planted in each
   of two networks of 48,000 observations, and the results have to be those of deleting the rejected
   lines by hand.
+- **Which outlier the summary calls the worst.** It has to be the one that the slow model rejects
+  first, in generated networks and among outliers that nearly tie.
 - **A listed line's suspects, and what `--reject` finds after it.** Generated networks and lists are
   compared with the slow model. In networks of 48,000 observations, listing lines has to give the
   results of deleting them, and listing those that `--reject` finds has to give its report.

@@ -35,6 +35,11 @@ pub fn next_to_reject(fitted: Fit, limit: F64) -> Choice? {
   choose(statistics.assess(network, undivided, fitted.assessment.given_sigma()), floor)
 }
 
+// Returns the largest outlier, or the earliest that ties with it. A close call isn't settled.
+pub fn worst_outlier(assessment: Assessment) -> Choice? {
+  choose(assessment, try assessment.outlier_limit)
+}
+
 fn choose(assessment: Assessment, floor: F64) -> Choice? {
   // An unchecked observation counts as 0, which is under any floor.
   values = assessment.residuals.map(each => each.standardized else 0.0)

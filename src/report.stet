@@ -1,5 +1,6 @@
 // The report that the surveyor reads.
 import unicode { format_table }
+import ./choice
 import ./fit { Fit }
 import ./network { Observation }
 import ./rejection { Rejection, Rejections }
@@ -55,16 +56,12 @@ fn Report.sigma(self) -> Text {
 
 // A blunder also enlarges the residuals around it, so this says which one to look at first.
 fn Report.outliers(self) -> Text {
-  residuals = @fit.assessment.residuals
   limit = @fit.assessment.outlier_limit
     else return "not tested, which takes --sigma or 2 degrees of freedom"
-  flagged = List.filled_by(residuals.size, at => at).filter(at => residuals[at].verdict is :outlier)
-  found = "{flagged.size} standardized beyond {fixed(limit, 2)}"
-  worst = flagged.max_by(at => {
-    rounded(residuals[at].standardized else panic("an outlier was tested"), 2).abs()
-  }) else return found
-
-  "{found}, the worst on line {@fit.network.observations[worst].line}"
+  count = @fit.assessment.residuals.count(each => each.verdict is :outlier)
+  found = "{count} standardized beyond {fixed(limit, 2)}"
+  worst = choice.worst_outlier(@fit.assessment) else return found
+  "{found}, the worst on line {@fit.network.observations[worst.position].line}"
 }
 
 fn Report.blocks(self) -> Text {
@@ -186,11 +183,11 @@ pub fn name_list(names: [Text]) -> Text {
 
 fn millimeters(meters: F64) -> Text { fixed(meters * 1000.0, 2) }
 
-fn fixed(value: F64, places: Int) -> Text { rounded(value, places).to_fixed(places) }
-
 // Means of readings often fall exactly halfway between two printed values. The first rounding keeps
 // the last bits, which vary with the order that blocks finish in, from deciding which is printed.
-fn rounded(value: F64, places: Int) -> F64 { value.round_to(places + 4).round_to(places) }
+fn fixed(value: F64, places: Int) -> Text {
+  value.round_to(places + 4).round_to(places).to_fixed(places)
+}
 
 test fixed {
   101.000005 - 1e-13, 5 => "101.00001"
