@@ -100,7 +100,22 @@ The report is of the kept observations, and tells you what to level again:
 It has limits, so **a height that isn't doubtful can still be off.** A blunder that's too small to
 stand out stays, and so does one in every run of a spur. Of a forward and back pair, the wrong one
 may go. Two blunders at one mark can look like blunders in its other lines, which then go instead.
-And if a benchmark that has moved keeps a loop of its own, it and that loop's marks aren't doubtful.
+
+**A benchmark that has moved isn't always doubtful.** These use the example, with line 13 mended to
+24.6007, and `--sigma 1 --reject 0`:
+- **The good benchmark may be the doubtful one, with every height wrong.** The data can't say which
+  of two has moved. Raise Harbor by 100 mm, and it's Summit's two lines that go. Only Summit is
+  DOUBTFUL, and all seven heights are 100 mm high.
+- **One that keeps a spur or a loop of its own isn't doubtful, and nor are the marks on it.** A
+  witness mark is enough. Raise Summit by 100 mm, and add the benchmark `Depot,6.0483` and the
+  observation `Summit,Witness,0.5000,0.02`. Both of Summit's other lines go, and nothing is
+  doubtful, though Summit and Witness are 100 mm high.
+
+**So read Rejected, even if nothing is doubtful. Look for lines that meet at or near one benchmark,
+with residuals of about the same size,** such as 100 mm on lines 14 and 15 in both of those. That
+benchmark disagrees with the rest by that much, and either side may have moved. Don't trust it, or
+the marks that still hang from it. If just one other benchmark holds the rest, don't trust their
+heights either, until you've leveled to a third.
 
 Each rejection takes about as long as one adjustment. If rounding could change which line goes, as
 it can with extreme weights, that's settled by adjusting undivided, and takes a few times as long.

@@ -1749,3 +1749,34 @@ test "the worst outlier is the one to reject first, however close the others are
   network = samples.network_of(2, [(0, 0.0), (1, 0.0)], lines)
   expect_worst_goes_first(network, division.one_block(network))
 }
+
+// README.md warns of the next two. Returns the report, in which Summit has lost its two lines.
+fn moved_town_report(benchmarks: Str, more_lines: Str) -> Text {
+  write_file("town.csv", town_observations.replace("24.6313", "24.6007") + more_lines)
+  write_file("fixed.csv", benchmarks)
+  report = report_of("town.csv fixed.csv --sigma 1 --reject 0")
+  rejected = section(report, "Rejected")[1..].map(row => row.words().list().map(word => "{word}"))
+  expect rejected.map(row => row[0]) == ["15", "14"]
+  expect rejected.all(row => row[4].to_float() is some(mm) and 99.0 < mm.abs() < 101.0)
+  report
+}
+
+test "of two benchmarks, the one that hasn't moved may be all that's doubtful" with scenarios {
+  with_tool(() => {
+    heights = section(moved_town_report(town_benchmarks.replace("3.4120", "3.5120"), ""), "Heights")
+    expect heights.filter(row => row.ends_with("DOUBTFUL"))
+      == ["Summit 61.87500 0.00 benchmark DOUBTFUL"]
+    expect heights.has("Tower 46.00379 1.56 block all -")
+  })
+}
+
+test "a witness mark keeps a benchmark that has moved from being doubtful" with scenarios {
+  with_tool(() => {
+    report = moved_town_report(
+      town_benchmarks.replace("61.8750", "61.9750") + "Depot,6.0483\n",
+      "Summit,Witness,0.5000,0.02\n",
+    )
+    expect section(report, "Summary").has("doubtful marks 0")
+    expect section(report, "Heights").has("Witness 62.47500 0.14 block all -")
+  })
+}
