@@ -119,6 +119,17 @@ def timed_run(options):
     return sections[1:], run.stderr, resource.getrusage(resource.RUSAGE_CHILDREN).ru_utime - before
 
 
+def check_default_grid(side, cells, degrees):
+    """A square mesh, however it's turned, gets the cells that its number of marks calls for."""
+    pairs = mesh(side, 1)
+    write_survey(pairs)
+    cos, sin = math.cos(math.radians(degrees)), math.sin(math.radians(degrees))
+    points = [(x, y) for x in range(side) for y in range(side)]
+    turned = [[name((x, y)), x * cos - y * sin, x * sin + y * cos] for x, y in points]
+    write_csv("xy.csv", ["mark", "x", "y"], turned)
+    assert timed_run([])[0][0] == timed_run(["--cells", str(cells)])[0][0], (side, degrees)
+
+
 def check_rejecting(title, pairs, count):
     """Twenty blunders are found, and the report is the one that deleting those lines gives."""
     truth, _, observations = write_survey(pairs)
@@ -175,6 +186,8 @@ if __name__ == "__main__":
     check("a city", mesh(220 * scale, 1))
     check("a country", mesh(40 * scale, 30))
     check("a hub", hub(220 * scale))
+    for side, cells, degrees in [(45, 2, 0), (134, 3, 0), (134, 3, 20), (134, 3, 45), (178, 4, 0)]:
+        check_default_grid(side, cells, degrees)
     check_rejecting("a city", mesh(155, 1), 20)
 
     # Two of these blunders are in lines that meet, and look like blunders in that mark's other two.

@@ -4,9 +4,12 @@
 Each is timed against the same network undivided. These are processor times, so a slow or a busy
 machine changes both alike.
 """
+import math
 import os
+import random
 import resource
 import subprocess
+import sys
 
 from large import expect_same, name, write_csv, write_survey
 
@@ -43,6 +46,29 @@ def check(title, pairs, place):
     assert seconds <= MAX_RATIO * undivided + SPARE_SECONDS, title
     expect_same(heights, expected)
 
+
+def check_drawn(seed):
+    """A corridor of any width and length, in any units, that runs along an axis or nearly does."""
+    rng = random.Random(seed)
+    rows = rng.choice([1, 2, 2, 3, 4, 6, 10, 20])
+    length = rng.randint(2000, 20_000) // rows
+    unit, wander = rng.choice([1, 1e-3, 1e3]), rng.choice([0, 0, 1, 8])
+    angle = math.radians(rng.choice([0, 0, 0.001, 1]) + rng.choice([0, 90]))
+
+    # Two far marks on spurs make the whole network as wide as it's long.
+    spurs = [((0, 0), (0, side * length)) for side in rng.choice([[], [], [-1, 1]])]
+
+    def place(at, row):
+        along, across = 25 * at, 10 * (row - 0.5) + rng.uniform(-wander, wander)
+        x = along * math.cos(angle) - across * math.sin(angle)
+        return unit * x, along * math.sin(angle) + across * math.cos(angle)
+
+    check(f"seed {seed}, {rows} rows of {length}", corridor(rows, length) + spurs, place)
+
+
+# An argument sets the number that are drawn, for a longer search by hand.
+for seed in range(int(sys.argv[1]) if len(sys.argv) > 1 else 30):
+    check_drawn(seed)
 
 railway = corridor(2, 8000)
 check("a railway", railway, lambda at, row: (25 * at, 10 * row))
