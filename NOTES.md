@@ -55,7 +55,6 @@
 - An observation that's within a nanometer of what the rest of the network says gets a residual of
   0, since that's rounding. The nanometer grows for heights over 10 km.
 - An observation may cross from one block to another, and one of its ends becomes a junction.
-- A division is followed however many junctions it leaves.
 - The grid just covers the observed marks other than benchmarks. Its block r1c1 has the least x and
   y, and a cell with no marks isn't a block.
 - A block whose marks all become junctions is still reported, with no interior marks.

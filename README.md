@@ -37,10 +37,16 @@ The files are CSV with a header. Columns may be in any order, and others are ign
 | Observations | `from`, `to`, `difference`, and `length` or `weight` | The height of `to` less that of `from`, in meters. A length in kilometers gives a weight of 1 / length. |
 | Benchmarks | `mark`, `height` | In meters, and held fixed. |
 | `--blocks` | `mark`, `block` | A mark with a blank block, or in two blocks, is a junction. |
-| `--grid` | `mark`, `x`, `y` | In any unit. Without `--cells`, a cell has up to 2,000 marks on average. |
+| `--grid` | `mark`, `x`, `y` | In any unit. `--cells N` cuts their extent into N by N equal cells. |
 
 The last two have to list every mark but the benchmarks, which are always junctions. Where an
 observation crosses between blocks, one of its ends becomes a junction too.
+
+**Without `--cells`, the grid has the fewest cells that hold up to 2,000 marks on average, or just
+one if those would be slow,** as they are when they cut a railway lengthwise. They count as slow if
+some block's observations reach more than 357 junctions, not counting benchmarks. For a block of
+over 2,000 interior marks, the limit is 8 times the square root of their number, which is twice the
+border of a square. `--cells` and `--blocks` are followed as given, however slow they are.
 
 **Each row has to be on one line, so don't type ditto marks.** To CSV, a lone `"` on two rows is one
 cell that takes in all that's between them, just like a note of several lines. So in any of the
@@ -205,6 +211,8 @@ Only tested:
 - **That a height left wrong by a large blunder in a loop is doubtful.** Generated networks, with
   one to three runs of each line, get up to three blunders and are compared with their true heights.
   So is a national network with three benchmarks that have moved, leveled one way and both ways.
+- **That the default grid is quick on a narrow network.** Generated corridors of up to 20,000 marks
+  are timed against the same ones undivided.
 - The outlier tests, the grid, reading the files and laying out the report. Generated surveys go
   through the whole command, and each printed height, residual and refusal is compared with a
   model's. Generated notes are typed into each file, which has to be read in full or refused, and a

@@ -76,7 +76,7 @@ data Options {
   benchmarks: cli.File,      // CSV of mark and height (m)
   blocks: cli.File?,         // CSV of mark and block, to divide the marks by
   grid: cli.File?,           // CSV of mark, x and y, to divide the marks along a grid
-  cells: grid.Cells?,        // rows and columns of the grid (default: by the number of marks)
+  cells: grid.Cells?,        // rows and columns of the grid (default: to suit the network)
   sigma: Sigma?,             // standard error of 1 km or of weight 1, in mm (default: estimate it)
   reject: Limit?,            // reject outliers standardized beyond this, one at a time
   max_rejected: Count?,      // stop after this many rejections (default: 100)
@@ -136,10 +136,7 @@ fn propose(options: Options, network: Network) -> (Proposal, List<Text>) {
   if options.grid is some(file) {
     points = read_file(file, input.read_points)
     check_listed(file, network, points)
-    return (
-      division.named_blocks(network, grid.blocks(network, points, options.cells)),
-      points.keys(),
-    )
+    return (grid.proposal(network, points, options.cells), points.keys())
   }
 
   (division.one_block(network), [])
