@@ -1809,3 +1809,43 @@ test "a witness mark keeps a benchmark that has moved from being doubtful" with 
     expect section(report, "Heights").has("Witness 62.47500 0.14 block all -")
   })
 }
+
+// Expects each step of the progress to name just these blocks, once each.
+fn expect_progress(log: Str, blocks: [Text]) {
+  for step in [": reducing", ": added to the junction system", ": heights recovered"] {
+    logged = log.lines().filter(line => line.contains(step)).map(line => "{line.cut(':').0}")
+    expect logged.sorted() == blocks.map(name => "block {name}").sorted()
+  }
+}
+
+test "a block whose marks are all in another block too is reported" with scenarios {
+  with_tool(() => {
+    write_town()
+    write_file(
+      "blocks.csv",
+      "mark,block\nMill,west\nChurch,west\nDepot,west\nBridge,west\nFord,west\n"
+        + "Bridge,river\nFord,river\nSchool,east\nTower,east\n",
+    )
+    outcome = run_command("town.csv fixed.csv --blocks blocks.csv")
+    expect section(outcome.stdout, "Blocks")[1..] == ["west 3 7 0", "river 0 0 0", "east 2 6 1"]
+    expect results(outcome.stdout) == results(report_of("town.csv fixed.csv"))
+    expect_progress(outcome.stderr, ["west", "river", "east"])
+  })
+}
+
+test "blocks come in the order of their first row that has an observed mark" with scenarios {
+  with_tool(() => {
+    write_town()
+    write_file(
+      "shared.csv",
+      "mark,block\nQuarry,north\nFord,river\nFord,\nBridge,east\nBridge,west\n"
+        + "Mill,west\nChurch,west\nDepot,west\nSchool,east\nTower,east\n",
+    )
+    report = report_of("town.csv fixed.csv --blocks shared.csv --sigma 1 --reject 4")
+    expect section(report, "Blocks")[1..] == ["river 0 0 0", "east 2 5 0", "west 3 7 0"]
+    expect section(report, "Summary").has("listed but not observed Quarry")
+
+    usual = report_of("town.csv fixed.csv --blocks blocks.csv --sigma 1 --reject 4")
+    expect report.cut_text("Rejected").1 == usual.cut_text("Rejected").1
+  })
+}
