@@ -1849,3 +1849,41 @@ test "blocks come in the order of their first row that has an observed mark" wit
     expect report.cut_text("Rejected").1 == usual.cut_text("Rejected").1
   })
 }
+
+// A is the benchmark, B to D are on spurs from it, and Z isn't observed.
+type ListedMark = Int where 0 <= it < 5
+type ListedBlock = Int where 0 <= it < 4
+type BlockRows = List<(ListedMark, ListedBlock?)> where it.size <= 8
+
+test "any block with an observed mark is reported once, in the order of its first such row" (
+  drawn: BlockRows,
+  is_rejecting: Bool,
+) with scenarios {
+  var rows: List<(Text, Text)> = drawn.map(((mark, block)) => {
+    ("{["A", "B", "C", "D", "Z"][mark]}", block.map(number => "K{number}") else "")
+  })
+
+  for mark in ["B", "C", "D"] {
+    if not rows.any(row => row.0 == mark) { rows.push((mark, "")) }
+  }
+
+  var names = List<Text>()
+  for (mark, block) in rows {
+    if mark != "Z" and block != "" { names.push_unique(block) }
+  }
+
+  // No spur crosses between blocks, so a mark is interior if all of its rows agree.
+  expected = names.map(name => {
+    interior = ["B", "C", "D"].count(mark => rows.all(row => row.0 != mark or row.1 == name))
+    "{name} {interior} {interior} 0"
+  })
+
+  with_tool(() => {
+    write_file("spurs.csv", "from,to,difference,length\nA,B,1,1\nA,C,2,1\nA,D,3,1\n")
+    write_file("blocks.csv", "mark,block\n" + rows.map(row => "{row.0},{row.1}\n").join(""))
+    options = if is_rejecting { "--reject 0" } else { "" }
+    outcome = run_command("spurs.csv fixed.csv --blocks blocks.csv {options}")
+    expect section(outcome.stdout, "Blocks")[1..] == expected
+    expect_progress(outcome.stderr, names)
+  })
+}
