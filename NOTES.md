@@ -32,6 +32,7 @@
 10. If I get a report, every line of my observations after the header, unless it's empty, is in it
     exactly once, as kept or as rejected. A rejected one has no part in any final height.
 11. A line that's reported as `listed` is one that I listed, and has no part in any height.
+12. Every block that I give an observed mark is reported exactly once.
 
 ## Other rules that a user would notice
 - The network's marks are those that the observations name. They're reported in the order of their
@@ -57,7 +58,6 @@
 - An observation may cross from one block to another, and one of its ends becomes a junction.
 - The grid just covers the observed marks other than benchmarks. Its block r1c1 has the least x and
   y, and a cell with no marks isn't a block.
-- A block whose marks all become junctions is still reported, with no interior marks.
 - About one printed number in a million can differ in its last digit between divisions or runs.
 - `--reject` takes the largest OUTLIER whose standardized residual is beyond the limit, in size.
   Those within one part in a million of it tie with it, and the earliest line goes. An estimated

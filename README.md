@@ -42,6 +42,10 @@ The files are CSV with a header. Columns may be in any order, and others are ign
 The last two have to list every mark but the benchmarks, which are always junctions. Where an
 observation crosses between blocks, one of its ends becomes a junction too.
 
+Each block that you give an observed mark has its row under Blocks and its progress, even if all of
+its marks are junctions. They come in the order of their first row that has an observed mark. A
+block with no observed mark isn't reported.
+
 **Without `--cells`, the grid has the fewest cells that hold up to 2,000 marks on average, or just
 one if those would be slow,** as they are when they cut a railway lengthwise. They count as slow if
 some block's observations reach more than 357 junctions, not counting benchmarks. For a block of

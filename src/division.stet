@@ -4,6 +4,9 @@ import ./network { Network, Observation }
 // Where a mark or an observation belongs. A block is known by its position in the list of names.
 pub type Home = block(Size) | junctions
 
+// A row of the surveyor's file of blocks.
+pub data Listing { mark: Text, block: Text? }
+
 // The home that the surveyor or the grid proposes for each mark.
 pub data Proposal { block_names: List<Text>, homes: List<Home> }
 
@@ -22,19 +25,25 @@ pub fn one_block(network: Network) -> Proposal {
   Proposal { block_names: ["all"], homes: List.filled(network.marks.size, Home.block(0)) }
 }
 
-// `blocks` has the name of each mark's block, and any mark without one is proposed as a junction.
-// The blocks keep their order there, less any that has no mark of the network.
-pub fn named_blocks(network: Network, blocks: Map<Text, Text?>) -> Proposal {
+// A mark is proposed as a junction unless all of its rows give it the same block. The blocks come
+// in the order of their first row that has a mark of the network, and one with no such row is left
+// out.
+pub fn named_blocks(network: Network, listings: [Listing]) -> Proposal {
   positions = Map.of_pairs(List.filled_by(network.marks.size, at => (network.marks[at].name, at)))
-  var numbers = Map<Text, Size>(), homes = List.filled(network.marks.size, Home.junctions)
-  for mark, block in blocks {
-    if positions.get(mark) is some(at) and block is some(name) {
-      next = numbers.size
-      homes[at] = :block(numbers.get_or_insert(name, next))
+  var numbers = Map<Text, Size>(), homes = List<Home?>.filled(network.marks.size, none)
+  for Listing { mark, block } in listings {
+    at = positions.get(mark) else continue
+    next = numbers.size
+    home: Home = if block is some(name) {
+      :block(numbers.get_or_insert(name, next))
+    } else {
+      :junctions
     }
+
+    homes[at] = if homes[at] is some(earlier) and earlier != home { Home.junctions } else { home }
   }
 
-  Proposal { block_names: numbers.keys(), homes }
+  Proposal { block_names: numbers.keys(), homes: homes.map(home => home else Home.junctions) }
 }
 
 // Whether `groups` lists `item` once under `home`, and nowhere else.

@@ -1,6 +1,7 @@
 // Reads the surveyor's CSV files. Columns are found by name, and any others are ignored.
 import csv
 import unicode
+import ./division { Listing }
 import ./grid { Point }
 import ./network { Mark, Network, Observation }
 
@@ -19,17 +20,15 @@ pub fn read_benchmarks(text: Str) -> Map<Text, F64> {
   read_by_mark(text, ["mark", "height"], row => number(row, "height"))
 }
 
-// Reads the columns mark and block. A mark has no block, and so is a junction, if its cell is blank
-// or it's listed in two different blocks.
-pub fn read_blocks(text: Str) -> Map<Text, Text?> {
-  var blocks = Map<Text, Text?>()
+// Reads the columns mark and block. A mark may have several rows, and its block may be blank.
+pub fn read_blocks(text: Str) -> List<Listing> {
+  var listings = List<Listing>()
   each_row(text, ["mark", "block"], [], row => {
     block: Text? = if cell(row, "block").is_empty() { none } else { cell(row, "block") }
-    edit listed = blocks.get_or_insert(mark_name(row, "mark"), block)
-    if listed != block { listed = none }
+    listings.push(Listing { mark: mark_name(row, "mark"), block })
   })
 
-  blocks
+  listings
 }
 
 // Reads the columns mark, x and y.

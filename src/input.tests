@@ -142,6 +142,10 @@ test "however a sheet is laid out, it has the same data, and a mistake has its l
 }
 
 test "a mark with no block, or with two, is a junction" {
-  blocks = read_blocks("mark,block\nA,x\nB,\nC,x\nC,y\nC,x\nD,y\nD,y\nB,x\n")
-  expect blocks.map((mark, block) => "{mark}:{block else "-"}") == ["A:x", "B:-", "C:-", "D:y"]
+  network = read_network("from,to,difference,length\nA,B,1,1\nC,D,1,1\n", Map())
+  listings = read_blocks("mark,block\nA,x\nB,\nC,x\nC,y\nC,x\nD,y\nD,y\nB,x\n")
+  expect division.named_blocks(network, listings) == division.Proposal {
+    block_names: ["x", "y"],
+    homes: [:block(0), :junctions, :junctions, :block(1)],
+  }
 }

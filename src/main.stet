@@ -128,14 +128,15 @@ fn read_file<T: Owned>(file: cli.File, parse: fn(Str) -> T fails InvalidInput) -
 // Returns the division that the options ask for, and the marks that its file lists.
 fn propose(options: Options, network: Network) -> (Proposal, List<Text>) {
   if options.blocks is some(file) {
-    blocks = read_file(file, input.read_blocks)
-    check_listed(file, network, blocks)
-    return (division.named_blocks(network, blocks), blocks.keys())
+    listings = read_file(file, input.read_blocks)
+    listed = Set.of(listings.map(each => each.mark))
+    check_listed(file, network, name => listed.has(name))
+    return (division.named_blocks(network, listings), listed.keys())
   }
 
   if options.grid is some(file) {
     points = read_file(file, input.read_points)
-    check_listed(file, network, points)
+    check_listed(file, network, name => points.has(name))
     return (grid.proposal(network, points, options.cells), points.keys())
   }
 
@@ -143,8 +144,8 @@ fn propose(options: Options, network: Network) -> (Proposal, List<Text>) {
 }
 
 // A mark that's missing from the list is most likely a misspelling in the observations.
-fn check_listed<T>(file: cli.File, network: Network, listed: Map<Text, T>) {
-  missing = network.marks.filter(mark => not mark.is_benchmark() and not listed.has(mark.name))
+fn check_listed(file: cli.File, network: Network, is_listed: fn(Str) -> Bool) {
+  missing = network.marks.filter(mark => not mark.is_benchmark() and not is_listed(mark.name))
   if not missing.is_empty() {
     names = name_list(missing.map(mark => mark.name))
     fail Failure {
