@@ -168,6 +168,8 @@ Proved:
   another block. The heights come from that division, and rejecting changes no block and no mark's
   role. Finding each mark's block from your file or the grid is only tested, and so is that a
   crossing makes a junction of just one end.
+- **Your blocks.** With `--blocks`, the report gets each block that you gave an observed mark
+  exactly once, and no other. Their order is only tested.
 - **The junction system** is the sum of what the blocks have added to it. A block adds each of its
   reduced equations once, and only then counts as finished. Nothing else adds any. What's solved is
   that sum, with the observations between junctions. That a block's equations take in all of its

@@ -215,6 +215,15 @@ fn run(options: Options) {
     }
   }
 
+  // Each block that the surveyor gave an observed mark is reported exactly once.
+  claim before Report.text(shown) {
+    if options.blocks is not none {
+      last input.read_network returned network
+        and last input.read_blocks returned listings
+        and division.are_given_blocks(shown.fit.division.block_names, network, listings)
+    }
+  }
+
   // A run only succeeds if all of the report was written.
   claim if succeeds { io.write_stdout returned _ }
 
