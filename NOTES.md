@@ -1,11 +1,7 @@
 # Notes
 
 ## Open questions about the spec
-- What should `--reject-lines` do with a line that's some mark's only route to the benchmarks, by
-  itself or once the lines listed before it have gone? Its ticket rejects every listed line, but
-  rule 8 says that rejecting never cuts a mark off. For now the run is refused with exit 1 and no
-  report, and the message names the first such line and the marks that depend on it. Keeping the
-  line instead would give heights that rest on a line known to be bad.
+None.
 
 ## Rules that must always hold
 1. My heights are those of a single undivided adjustment, to within 0.001 mm, however the marks are
@@ -70,6 +66,8 @@
 - A number in `--reject-lines` is digits alone, with no sign or space, and may be of any size. Zeros
   in front are ignored, so `7,07` has a number twice. A second `--reject-lines` adds to the first.
 - Every listed number with no observation on its line is named, before any line is rejected.
+- A list that would cut marks off is refused at the first line that does, once those before it have
+  gone.
 - If rounding could change what's rejected next, that's settled by adjusting undivided. The progress
   messages say so, and that rejection takes a few times as long.
 - With `--reject` or `--reject-lines`, the report is of the kept observations, counts included. Line
