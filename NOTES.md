@@ -58,9 +58,9 @@ None.
 - `--reject` takes the largest OUTLIER whose standardized residual is beyond the limit, in size.
   Those within one part in a million of it tie with it, and the earliest line goes. An estimated
   sigma and its test are worked out afresh each time, and a rejected observation never comes back.
-- The summary's worst outlier has the same ties. A close call isn't settled for it, so where
-  rounding decides, it can differ between divisions, or from the line that `--reject` takes.
 - A standardized residual that's within one part in a billion of that limit isn't beyond it.
+- The summary's worst outlier has ties as for `--reject`. A close call isn't settled for it, so
+  where rounding decides, it can differ between divisions, or from the line that `--reject` takes.
 - The progress messages name each rejected line. Each that `--reject` finds takes about as long as
   one adjustment. Nothing is adjusted until all the listed lines have gone.
 - A number in `--reject-lines` is digits alone, with no sign or space, and may be of any size. Zeros
