@@ -1,10 +1,13 @@
 // These tests run the real main on a simulated machine.
 import csv
 import server/scenarios { CommandResult, run_command, start_command, write_file }
+import ./command/inputs {
+  double_run, loop_observations, town_benchmarks, town_blocks, town_coordinates, town_observations,
+  write_double_run, write_survey, write_town, write_worse_town,
+}
+import ./command/outputs { cells, expect_progress, report_of, results, rows_of, section }
 import ./model
 import ./samples { Layout, SampleMark, Survey }
-
-const loop_observations = "from,to,difference,length\nA,B,1.000,1\nB,C,2.000,2\nC,A,-3.006,3\n"
 
 fn with_tool(scene: fn()) {
   scenarios.run(
@@ -65,7 +68,7 @@ test "--sigma scales the errors, and the loop is tested against it" with scenari
     expect strict.stdout.contains("C      103.00300            0.61  block all\n")
     expect strict.stdout.contains("3.00       0.500          4.90  OUTLIER\n")
 
-    lenient = run_command("loop.csv fixed.csv --sigma 1").stdout
+    lenient = report_of("loop.csv fixed.csv --sigma 1")
     expect lenient.contains("0 standardized beyond 3.29\n") and lenient.contains("2.45  ok\n")
     expect run_command("loop.csv fixed.csv --sigma 0").exit_code == 2
   })
@@ -75,7 +78,7 @@ test "the worst outlier is one that's flagged, though another rounds to the same
   with_tool(() => {
     write_file("close.csv", "from,to,difference,length\nA,B,0.003288,1\nA,B,0.003292,1\n")
     write_file("fixed.csv", "mark,height\nA,100\nB,100\n")
-    report = run_command("close.csv fixed.csv --sigma 1").stdout
+    report = report_of("close.csv fixed.csv --sigma 1")
     expect report.contains("1 standardized beyond 3.29, the worst on line 3\n")
   })
 }
@@ -84,7 +87,7 @@ test "the summary says when sigma is assumed, and names an unused benchmark" wit
   with_tool(() => {
     write_file("spur.csv", "from,to,difference,weight\nA,B,1,4\n")
     write_file("fixed.csv", "mark,height\nA,100\nb,101\n")
-    report = run_command("spur.csv fixed.csv").stdout
+    report = report_of("spur.csv fixed.csv")
     expect report.contains("1.00 mm, assumed, since no observation is redundant\n")
     expect report.contains("listed but not observed  b\n")
   })
@@ -238,32 +241,8 @@ test "every list of names that's printed reads back as those names" (spellings: 
     expect names_after(unlisted, "aren't listed: ") == names
 
     write_file("spare.csv", csv_text("mark,height", names + ["A"], "100"))
-    expect names_after(run_command("loop.csv spare.csv").stdout, "not observed  ") == names
+    expect names_after(report_of("loop.csv spare.csv"), "not observed  ") == names
   })
-}
-
-const town_observations: Str = embed "../examples/observations.csv"
-const town_benchmarks: Str = embed "../examples/benchmarks.csv"
-const town_blocks: Str = embed "../examples/blocks.csv"
-const town_coordinates: Str = embed "../examples/coordinates.csv"
-
-fn write_town() {
-  write_file("town.csv", town_observations)
-  write_file("fixed.csv", town_benchmarks)
-  write_file("blocks.csv", town_blocks)
-  write_file("xy.csv", town_coordinates)
-}
-
-// The lines of one of the report's sections, each with its words one space apart.
-fn section(report: Str, title: Str) -> List<Text> {
-  (_, some(rest)) = report.cut_text("{title}\n") else panic("the report has that section")
-  rest.cut_text("\n\n").0.lines().map(line => line.words().list().join(" "))
-}
-
-// All of a report that the division mustn't change.
-fn results(report: Str) -> List<Text> {
-  heights = section(report, "Heights").map(line => line.words().list().first_items(3).join(" "))
-  heights + section(report, "Residuals")
 }
 
 test "the surveyor's blocks give the undivided results, and each one's progress" with scenarios {
@@ -271,17 +250,10 @@ test "the surveyor's blocks give the undivided results, and each one's progress"
     write_town()
     divided = run_command("town.csv fixed.csv --blocks blocks.csv")
     expect divided.exit_code == 0
-    expect results(divided.stdout) == results(run_command("town.csv fixed.csv").stdout)
-    expect section(divided.stdout, "Blocks")[1..] == ["west 3 7 0", "east 2 6 1"]
+    expect results(divided.stdout) == results(report_of("town.csv fixed.csv"))
+    expect rows_of(divided.stdout, "Blocks") == ["west 3 7 0", "east 2 6 1"]
     expect section(divided.stdout, "Heights").count(line => line.ends_with(" junction")) == 2
-
-    (reducing, some(recovering)) = divided.stderr.cut_text("junction system: solving")
-      else panic("the junction system is solved")
-    for block in ["west", "east"] {
-      expect reducing.contains("block {block}: reducing\n")
-      expect reducing.contains("block {block}: added to the junction system")
-      expect recovering.contains("block {block}: heights recovered\n")
-    }
+    expect_progress(divided.stderr, ["west", "east"])
   })
 }
 
@@ -295,8 +267,8 @@ test "a division has to list every mark but the benchmarks, and may list more" w
 
     // Every mark is a junction here, so there's no block at all.
     write_file("blocks.csv", "mark,block\nB,\nC,\nZ,x\n")
-    report = run_command("loop.csv fixed.csv --blocks blocks.csv").stdout
-    expect results(report) == results(run_command("loop.csv fixed.csv").stdout)
+    report = report_of("loop.csv fixed.csv --blocks blocks.csv")
+    expect results(report) == results(report_of("loop.csv fixed.csv"))
     expect section(report, "Blocks").size == 1
     expect section(report, "Summary").has("listed but not observed Z")
   })
@@ -306,8 +278,8 @@ test "a grid of any size gives the undivided results" with scenarios {
   (option, blocks) = each(("", 1), ("--cells 2", 4), ("--cells 9223372036854775807", 7))
   with_tool(() => {
     write_town()
-    report = run_command("town.csv fixed.csv --grid xy.csv {option}").stdout
-    expect results(report) == results(run_command("town.csv fixed.csv").stdout)
+    report = report_of("town.csv fixed.csv --grid xy.csv {option}")
+    expect results(report) == results(report_of("town.csv fixed.csv"))
     expect section(report, "Blocks").size == 1 + blocks
   })
 }
@@ -335,8 +307,7 @@ test "--cells is followed as given, though it cuts a railway lengthwise" with sc
     places = List.filled_by(4, at => "L{at},{25 * at},0\nR{at},{25 * at},10\n")
     write_file("xy.csv", "mark,x,y\n" + places.join(""))
     report = report_of("lines.csv fixed.csv --grid xy.csv --cells 2 --sigma 1")
-    expect section(report, "Blocks")[1..]
-      == ["r1c1 1 3 0", "r1c2 1 2 0", "r2c1 1 2 0", "r2c2 1 3 0"]
+    expect rows_of(report, "Blocks") == ["r1c1 1 3 0", "r1c2 1 2 0", "r2c1 1 2 0", "r2c2 1 3 0"]
     expect results(report) == results(report_of("lines.csv fixed.csv --sigma 1"))
   })
 }
@@ -350,22 +321,6 @@ test "a grid needs each mark's place, and options that make sense" with scenario
       expect run_command("loop.csv fixed.csv {options}").exit_code == 2
     }
   })
-}
-
-fn write_survey(network: Network, proposal: Proposal) {
-  var lines = "from,to,difference,weight\n", fixed = "mark,height\n", blocks = "mark,block\n"
-  for each in network.observations {
-    lines.add("M{each.from},M{each.to},{each.difference},{each.weight}\n")
-  }
-
-  for at, mark in network.marks {
-    if mark.fixed_height is some(height) { fixed.add("M{at},{height}\n") }
-    blocks.add(if proposal.homes[at] is :block(block) { "M{at},B{block}\n" } else { "M{at},\n" })
-  }
-
-  write_file("lines.csv", lines)
-  write_file("fixed.csv", fixed)
-  write_file("blocks.csv", blocks)
 }
 
 // Whether `printed` is `value`, rounded to the places that it has.
@@ -382,9 +337,9 @@ test "any report has each mark's and each observation's own undivided results" (
   expected = model.undivided(network)
   with_tool(() => {
     write_survey(network, layout.proposal())
-    report = run_command("lines.csv fixed.csv --blocks blocks.csv --sigma 2").stdout
+    report = report_of("lines.csv fixed.csv --blocks blocks.csv --sigma 2")
 
-    heights = section(report, "Heights")[1..].map(line => line.words().list().map(word => "{word}"))
+    heights = rows_of(report, "Heights").map(line => cells(line))
     expect heights.size == network.marks.size
     for at, mark in network.marks {
       row = heights.first_where(each => each[0] == mark.name) else panic("each mark is reported")
@@ -395,7 +350,7 @@ test "any report has each mark's and each observation's own undivided results" (
       }
     }
 
-    residuals = section(report, "Residuals")[1..]
+    residuals = rows_of(report, "Residuals")
     expect residuals.size == network.observations.size
     for at, each in network.observations {
       row = residuals[at].words().list()
@@ -405,18 +360,6 @@ test "any report has each mark's and each observation's own undivided results" (
       expect is_printed(row[5], 1.0 - each.weight * expected.cofactor(each.from, each.to))
     }
   })
-}
-
-fn report_of(arguments: Str) -> Text {
-  outcome = run_command(arguments)
-  expect outcome.exit_code == 0
-  outcome.stdout
-}
-
-// The town, with a second blunder of half a meter on line 4.
-fn write_worse_town() {
-  write_town()
-  write_file("town.csv", town_observations.replace("8.3266", "8.8266"))
 }
 
 test "--reject takes out the town's blunder, in the surveyor's blocks" with scenarios {
@@ -823,24 +766,9 @@ test "the earlier of a forward and back pair goes, and the only benchmark isn't 
   })
 }
 
-// Four sections from A to B, each leveled forward and back.
-const double_run = """
-  from,to,difference,length
-  A,P,1.2003,1
-  P,A,-1.1999,1
-  P,Q,0.7996,1
-  Q,P,-0.8012,1
-  Q,R,1.5001,1
-  R,Q,-1.4997,1
-  R,B,0.4998,1
-  B,R,-0.5002,1
-
-  """
-
 test "a line leveled forward and back that miscloses is all in doubt" with scenarios {
   with_tool(() => {
-    write_file("lines.csv", double_run)
-    write_file("fixed.csv", "mark,height\nA,100.000\nB,104.050\n")
+    write_double_run(height_of_b: "104.050")
     expect report_of("lines.csv fixed.csv --sigma 1 --reject 4") == """
       Summary
       marks                 5
@@ -885,8 +813,7 @@ test "a line leveled forward and back that miscloses is all in doubt" with scena
 
 test "a section isn't gone until its last run is, though more would be rejected" with scenarios {
   with_tool(() => {
-    write_file("lines.csv", double_run)
-    write_file("fixed.csv", "mark,height\nA,100.000\nB,104.050\n")
+    write_double_run(height_of_b: "104.050")
     expect report_of("lines.csv fixed.csv --sigma 1 --reject 4 --max-rejected 1") == """
       Summary
       marks                 5
@@ -931,8 +858,7 @@ test "a section isn't gone until its last run is, though more would be rejected"
 
 test "rejecting one bad run of a section in a loop leaves no suspects" with scenarios {
   with_tool(() => {
-    write_file("lines.csv", double_run.replace("1.5001", "1.5401"))
-    write_file("fixed.csv", "mark,height\nA,100.000\nB,104.000\n")
+    write_double_run(double_run.replace("1.5001", "1.5401"))
     expect report_of("lines.csv fixed.csv --sigma 1 --reject 4") == """
       Summary
       marks                 5
@@ -1183,7 +1109,7 @@ test "the progress names each rejected line, and then adjusts the blocks again" 
     log = run_command("town.csv fixed.csv --blocks blocks.csv --reject 0").stderr
     expect log.lines().filter(line => line.starts_with("rejected"))
       == ["rejected line 4", "rejected line 13"]
-    expect log.count("block west: heights recovered") == 3
+    expect_progress(log, ["west", "east"], adjustments: 3)
   })
 }
 
@@ -1216,8 +1142,7 @@ test "a wrong option for rejecting exits with 2" with scenarios {
 
 test "a listed line is rejected without --reject" with scenarios {
   with_tool(() => {
-    write_file("lines.csv", double_run.replace("-1.4997", "-1.5397"))
-    write_file("fixed.csv", "mark,height\nA,100.000\nB,104.000\n")
+    write_double_run(double_run.replace("-1.4997", "-1.5397"))
     expect report_of("lines.csv fixed.csv --sigma 1 --reject-lines 7") == """
       Summary
       marks                 5
@@ -1318,8 +1243,7 @@ test "a listed line goes though another ties with it, and has its suspects" with
 
 test "listed lines go in the order given, and sigma is estimated from the rest" with scenarios {
   with_tool(() => {
-    write_file("lines.csv", double_run)
-    write_file("fixed.csv", "mark,height\nA,100.000\nB,104.050\n")
+    write_double_run(height_of_b: "104.050")
     expect report_of("lines.csv fixed.csv --reject-lines 7,6") == """
       Summary
       marks                 5
@@ -1489,11 +1413,6 @@ test "--reject goes on from what's left, and listed lines don't count toward its
   })
 }
 
-fn write_double_run() {
-  write_file("lines.csv", double_run)
-  write_file("fixed.csv", "mark,height\nA,100.000\nB,104.000\n")
-}
-
 test "each listed number with no observation on its line is refused" with scenarios {
   (list, numbers) = each(
     ("4,10", "10"),
@@ -1543,7 +1462,7 @@ test "a second --reject-lines adds to the first, and zeros in front are ignored"
 test "a listed number counts blank lines and empty rows" with scenarios {
   with_tool(() => {
     write_file("lines.csv", "from,to,difference,length,note\nA,B,1,1,\"wet\"\n,,,,\n\nA,B,2,1,\n")
-    expect section(report_of("lines.csv fixed.csv --reject-lines 5"), "Rejected")[1..]
+    expect rows_of(report_of("lines.csv fixed.csv --reject-lines 5"), "Rejected")
       == ["5 A B 2.00000 -1000.00 listed 2"]
     for line in [3, 4] {
       expect run_command("lines.csv fixed.csv --reject-lines {line}").exit_code == 1
@@ -1578,7 +1497,7 @@ test "the progress names each listed line, and the blocks are adjusted once" wit
     write_worse_town()
     log = run_command("town.csv fixed.csv --blocks blocks.csv --reject-lines 13,4").stderr
     expect log.starts_with("rejected line 13\nrejected line 4\n")
-    expect log.count("block west: heights recovered") == 1
+    expect_progress(log, ["west", "east"])
   })
 }
 
@@ -1705,7 +1624,7 @@ test "any report has each line that isn't empty exactly once, as kept or as reje
     write_file("lines.csv", text)
     outcome = run_command("lines.csv fixed.csv --sigma 1 --reject 0")
     if outcome.exit_code == 1 and outcome.stdout == "" { return }
-    reported = section(outcome.stdout, "Residuals")[1..] + section(outcome.stdout, "Rejected")[1..]
+    reported = rows_of(outcome.stdout, "Residuals") + rows_of(outcome.stdout, "Rejected")
     lines = reported.map(row => row.cut(' ').0.to_int() else panic("a row begins with its line"))
     expect lines.sorted() == expected
   })
@@ -1784,7 +1703,7 @@ fn moved_town_report(benchmarks: Str, more_lines: Str) -> Text {
   write_file("town.csv", town_observations.replace("24.6313", "24.6007") + more_lines)
   write_file("fixed.csv", benchmarks)
   report = report_of("town.csv fixed.csv --sigma 1 --reject 0")
-  rejected = section(report, "Rejected")[1..].map(row => row.words().list().map(word => "{word}"))
+  rejected = rows_of(report, "Rejected").map(row => cells(row))
   expect rejected.map(row => row[0]) == ["15", "14"]
   expect rejected.all(row => row[4].to_float() is some(mm) and 99.0 < mm.abs() < 101.0)
   report
@@ -1810,14 +1729,6 @@ test "a witness mark keeps a benchmark that has moved from being doubtful" with 
   })
 }
 
-// Expects each step of the progress to name just these blocks, once each.
-fn expect_progress(log: Str, blocks: [Text]) {
-  for step in [": reducing", ": added to the junction system", ": heights recovered"] {
-    logged = log.lines().filter(line => line.contains(step)).map(line => "{line.cut(':').0}")
-    expect logged.sorted() == blocks.map(name => "block {name}").sorted()
-  }
-}
-
 test "a block whose marks are all in another block too is reported" with scenarios {
   with_tool(() => {
     write_town()
@@ -1827,7 +1738,7 @@ test "a block whose marks are all in another block too is reported" with scenari
         + "Bridge,river\nFord,river\nSchool,east\nTower,east\n",
     )
     outcome = run_command("town.csv fixed.csv --blocks blocks.csv")
-    expect section(outcome.stdout, "Blocks")[1..] == ["west 3 7 0", "river 0 0 0", "east 2 6 1"]
+    expect rows_of(outcome.stdout, "Blocks") == ["west 3 7 0", "river 0 0 0", "east 2 6 1"]
     expect results(outcome.stdout) == results(report_of("town.csv fixed.csv"))
     expect_progress(outcome.stderr, ["west", "river", "east"])
   })
@@ -1842,7 +1753,7 @@ test "blocks come in the order of their first row that has an observed mark" wit
         + "Mill,west\nChurch,west\nDepot,west\nSchool,east\nTower,east\n",
     )
     report = report_of("town.csv fixed.csv --blocks shared.csv --sigma 1 --reject 4")
-    expect section(report, "Blocks")[1..] == ["river 0 0 0", "east 2 5 0", "west 3 7 0"]
+    expect rows_of(report, "Blocks") == ["river 0 0 0", "east 2 5 0", "west 3 7 0"]
     expect section(report, "Summary").has("listed but not observed Quarry")
 
     usual = report_of("town.csv fixed.csv --blocks blocks.csv --sigma 1 --reject 4")
@@ -1883,7 +1794,7 @@ test "any block with an observed mark is reported once, in the order of its firs
     write_file("blocks.csv", "mark,block\n" + rows.map(row => "{row.0},{row.1}\n").join(""))
     options = if is_rejecting { "--reject 0" } else { "" }
     outcome = run_command("spurs.csv fixed.csv --blocks blocks.csv {options}")
-    expect section(outcome.stdout, "Blocks")[1..] == expected
+    expect rows_of(outcome.stdout, "Blocks") == expected
     expect_progress(outcome.stderr, names)
   })
 }
