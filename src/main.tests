@@ -6,91 +6,15 @@ import ./command/inputs {
   write_double_run, write_survey, write_town, write_worse_town,
 }
 import ./command/outputs { cells, expect_progress, report_of, results, rows_of, section }
-import ./model
 import ./samples { Layout, SampleMark, Survey }
 
-fn with_tool(scene: fn()) {
+pub fn with_tool(scene: fn()) {
   scenarios.run(
     main,
     autostart: false,
     files: [("loop.csv", loop_observations), ("fixed.csv", "mark,height\nA,100\n")],
     scene,
   )
-}
-
-test "a loop's misclosure is shared out by length" with scenarios {
-  with_tool(() => {
-    expect run_command("loop.csv fixed.csv") == CommandResult {
-      stdout: """
-        Summary
-        marks                 3
-        benchmarks            1
-        other junctions       0
-        observations          3
-        degrees of freedom    1
-        sigma of unit weight  2.45 mm, estimated from the residuals
-        outliers              not tested, which takes --sigma or 2 degrees of freedom
-
-        Blocks
-        block  interior marks  observations  outliers
-        all                 2             3         0
-
-        Heights
-        mark  height (m)  std error (mm)  role
-        A      100.00000            0.00  benchmark
-        B      101.00100            2.24  block all
-        C      103.00300            3.00  block all
-
-        Residuals
-        line  from  to  observed (m)  residual (mm)  redundancy  standardized  test
-           2  A     B        1.00000           1.00       0.167             -  unchecked
-           3  B     C        2.00000           2.00       0.333             -  unchecked
-           4  C     A       -3.00600           3.00       0.500             -  unchecked
-
-        """,
-      stderr: """
-        block all: reducing
-        block all: added to the junction system (1 of 1)
-        junction system: solving for 0 of the heights
-        block all: heights recovered
-
-        """,
-    }
-  })
-}
-
-test "--sigma scales the errors, and the loop is tested against it" with scenarios {
-  with_tool(() => {
-    strict = run_command("loop.csv fixed.csv --sigma 0.5")
-    expect strict.exit_code == 0
-    expect strict.stdout.contains("0.50 mm, as given (the residuals say 2.45 mm)\n")
-    expect strict.stdout.contains("3 standardized beyond 3.29, the worst on line 2\n")
-    expect strict.stdout.contains("C      103.00300            0.61  block all\n")
-    expect strict.stdout.contains("3.00       0.500          4.90  OUTLIER\n")
-
-    lenient = report_of("loop.csv fixed.csv --sigma 1")
-    expect lenient.contains("0 standardized beyond 3.29\n") and lenient.contains("2.45  ok\n")
-    expect run_command("loop.csv fixed.csv --sigma 0").exit_code == 2
-  })
-}
-
-test "the worst outlier is one that's flagged, though another rounds to the same" with scenarios {
-  with_tool(() => {
-    write_file("close.csv", "from,to,difference,length\nA,B,0.003288,1\nA,B,0.003292,1\n")
-    write_file("fixed.csv", "mark,height\nA,100\nB,100\n")
-    report = report_of("close.csv fixed.csv --sigma 1")
-    expect report.contains("1 standardized beyond 3.29, the worst on line 3\n")
-  })
-}
-
-test "the summary says when sigma is assumed, and names an unused benchmark" with scenarios {
-  with_tool(() => {
-    write_file("spur.csv", "from,to,difference,weight\nA,B,1,4\n")
-    write_file("fixed.csv", "mark,height\nA,100\nb,101\n")
-    report = report_of("spur.csv fixed.csv")
-    expect report.contains("1.00 mm, assumed, since no observation is redundant\n")
-    expect report.contains("listed but not observed  b\n")
-  })
 }
 
 test "a mistake in a file is refused with its line" with scenarios {
@@ -319,45 +243,6 @@ test "a grid needs each mark's place, and options that make sense" with scenario
       == CommandResult { exit_code: 1, stderr: "helmert: xy.csv: these marks aren't listed: C\n" }
     for options in ["--cells 2", "--grid xy.csv --cells 0", "--grid xy.csv --blocks xy.csv"] {
       expect run_command("loop.csv fixed.csv {options}").exit_code == 2
-    }
-  })
-}
-
-// Whether `printed` is `value`, rounded to the places that it has.
-fn is_printed(printed: Str, value: F64) -> Bool {
-  places = (printed.cut('.').1 else "").size
-  printed.to_float() is some(number) and (number - value).abs() <= 0.5001 / 10.0.powi(places)
-}
-
-test "any report has each mark's and each observation's own undivided results" (
-  survey: Survey,
-  layout: Layout,
-) with scenarios {
-  network = survey.network()
-  expected = model.undivided(network)
-  with_tool(() => {
-    write_survey(network, layout.proposal())
-    report = report_of("lines.csv fixed.csv --blocks blocks.csv --sigma 2")
-
-    heights = rows_of(report, "Heights").map(line => cells(line))
-    expect heights.size == network.marks.size
-    for at, mark in network.marks {
-      row = heights.first_where(each => each[0] == mark.name) else panic("each mark is reported")
-      expect is_printed(row[1], expected.heights[at])
-      expect is_printed(row[2], 2.0 * expected.inverse[at][at].sqrt())
-      if mark.fixed_height is some(given) {
-        expect row[1].to_float() == given and row[2] == "0.00" and row[3] == "benchmark"
-      }
-    }
-
-    residuals = rows_of(report, "Residuals")
-    expect residuals.size == network.observations.size
-    for at, each in network.observations {
-      row = residuals[at].words().list()
-      adjusted = expected.heights[each.to] - expected.heights[each.from]
-      expect row[0] == "{at + 2}" and row[1] == "M{each.from}" and row[2] == "M{each.to}"
-      expect is_printed(row[4], 1000.0 * (adjusted - each.difference))
-      expect is_printed(row[5], 1.0 - each.weight * expected.cofactor(each.from, each.to))
     }
   })
 }
@@ -1628,74 +1513,6 @@ test "any report has each line that isn't empty exactly once, as kept or as reje
     lines = reported.map(row => row.cut(' ').0.to_int() else panic("a row begins with its line"))
     expect lines.sorted() == expected
   })
-}
-
-test "the worst outlier is the misread line, though a good one prints the same" with scenarios {
-  with_tool(() => {
-    write_file(
-      "lines.csv",
-      """
-        from,to,difference,length
-        A,B,1.0000,0.05
-        B,A,-2.0000,0.05
-        B,C,3.0004,20
-        C,B,-2.9990,20
-        C,A,-4.0012,20
-        A,C,3.9995,20
-
-        """,
-    )
-    report = report_of("lines.csv fixed.csv")
-    expect report.contains("2 standardized beyond 1.98, the worst on line 3\n")
-    expect section(report, "Residuals")[1..3]
-      == ["2 A B 1.00000 499.38 0.501 2.00 OUTLIER", "3 B A -2.00000 500.62 0.501 2.00 OUTLIER"]
-  })
-}
-
-test "the worst of a loop's outliers, which all tie, is the earliest" with scenarios {
-  with_tool(() => {
-    write_file(
-      "lines.csv",
-      "from,to,difference,length\nA,S,0.5000,1\nA,B,1.0003,0.7\nB,C,2.0301,2.9\nC,A,-3.0000,1.3\n",
-    )
-    report = report_of("lines.csv fixed.csv --sigma 1")
-    expect report.contains("3 standardized beyond 3.29, the worst on line 3\n")
-  })
-}
-
-// The model rejects the largest outlier first, or the earliest that ties with it.
-fn expect_worst_goes_first(network: Network, proposal: Proposal) {
-  first = model.rejected(network, 0.001, 0.0).first()?.line
-  with_tool(() => {
-    write_survey(network, proposal)
-    report = report_of("lines.csv fixed.csv --blocks blocks.csv --sigma 1")
-    named = report.cut_text(", the worst on line ").1?.cut('\n').0
-    expect named == first.map(line => "{line}")
-  })
-}
-
-test "the worst outlier of any network is the one to reject first" (survey: Survey, layout: Layout)
-    with scenarios {
-  expect_worst_goes_first(survey.network(), layout.proposal())
-}
-
-type Steps = Int where -4 <= it <= 4
-type FewMisses = List<(Steps, Bool)> where 2 <= it.size <= 5
-
-test "the worst outlier is the one to reject first, however close the others are" (
-  misses: FewMisses,
-) with scenarios {
-  // In meters, so these are right at the limit, well beyond it, and printed with many digits.
-  size = each(0.0032905, 0.01, 50.0)
-
-  // With the smallest, three steps apart is a tie and four isn't.
-  step = each(3e-7, 3e-5, 3e-3)
-  lines = misses.map(((steps, is_low)) => {
-    samples.observe(0, 1, size * (1.0 + step * F64(steps)) * if is_low { -1.0 } else { 1.0 })
-  })
-
-  network = samples.network_of(2, [(0, 0.0), (1, 0.0)], lines)
-  expect_worst_goes_first(network, division.one_block(network))
 }
 
 // README.md warns of the next two. Returns the report, in which Summit has lost its two lines.

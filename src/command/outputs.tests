@@ -1,10 +1,19 @@
 // Helpers for the command's tests, which pick apart what it prints.
 import server/scenarios { run_command }
 
+const saved_reports = embed "reports/"
+
 pub fn report_of(arguments: Str) -> Text {
   outcome = run_command(arguments)
   expect outcome.exit_code == 0
   outcome.stdout
+}
+
+// Returns a whole report from reports/. A test first expects the rows that it's about, and then
+// this, which pins the rest.
+pub fn saved_report(name: Str) -> Text {
+  (_, bytes) = saved_reports.first_where(each => each.0 == "{name}.txt") else panic("it's saved")
+  bytes.utf8() else panic("a report is text")
 }
 
 // The lines of one of the report's sections, each with its words one space apart.
