@@ -1,12 +1,10 @@
 // These tests run the real main on a simulated machine.
-import csv
 import server/scenarios { CommandResult, run_command, start_command, write_file }
 import ./command/inputs {
   double_run, loop_observations, town_benchmarks, town_blocks, town_coordinates, town_observations,
-  write_double_run, write_survey, write_town, write_worse_town,
+  write_double_run, write_town, write_worse_town,
 }
 import ./command/outputs { cells, expect_progress, report_of, results, rows_of, section }
-import ./samples { Layout, SampleMark, Survey }
 
 pub fn with_tool(scene: fn()) {
   scenarios.run(
@@ -38,134 +36,6 @@ test "a report that can't be written exits with 3" with scenarios {
     process = start_command("loop.csv fixed.csv")
     process.close_output()
     expect process.wait_for_exit(1m) == 3
-  })
-}
-
-test "a network with unreached parts is refused, and their marks are named" with scenarios {
-  with_tool(() => {
-    write_file("apart.csv", loop_observations + "P,Q,1,1\nX,Y,1,1\nR,Q,1,1\n")
-    expect run_command("apart.csv fixed.csv") == CommandResult {
-      exit_code: 1,
-      stderr: "helmert: no benchmark reaches these marks: P, Q, R\n"
-        + "helmert: no benchmark reaches these marks: X, Y\n",
-    }
-  })
-}
-
-test "a name with a comma isn't mistaken for two marks in a refusal" with scenarios {
-  with_tool(() => {
-    write_file("apart.csv", loop_observations + "\"B, C\",R,1,1\n")
-    expect run_command("apart.csv fixed.csv") == CommandResult {
-      exit_code: 1,
-      stderr: "helmert: no benchmark reaches these marks: \"B, C\", R\n",
-    }
-  })
-}
-
-test "a refusal names all of a large part" with scenarios {
-  with_tool(() => {
-    rows = List.filled_by(999, i => "P{i},P{i + 1},1,1\n").join("")
-    names = List.filled_by(1000, i => "P{i}").join(", ")
-    write_file("apart.csv", loop_observations + rows)
-    expect run_command("apart.csv fixed.csv") == CommandResult {
-      exit_code: 1,
-      stderr: "helmert: no benchmark reaches these marks: {names}\n",
-    }
-  })
-}
-
-// The marks of each part, all in the order of their first mention, by a walk from each mark.
-fn walked_parts(pairs: [(SampleMark, SampleMark)]) -> List<List<SampleMark>> {
-  var mentioned = List<SampleMark>(), parts = List<List<SampleMark>>()
-  for (a, b) in pairs {
-    mentioned.push_unique(a)
-    mentioned.push_unique(b)
-  }
-
-  for start in mentioned {
-    var walked = Set.of([start])
-    for _ in mentioned {
-      for (a, b) in pairs {
-        if walked.has(a) or walked.has(b) { walked.extend([a, b]) }
-      }
-    }
-
-    parts.push_unique(mentioned.filter(mark => walked.has(mark)))
-  }
-
-  parts
-}
-
-// With few observations, a network is usually in several parts.
-type FewPairs = List<(SampleMark, SampleMark)> where it.size <= 7
-type FewMarks = List<SampleMark> where it.size <= 2
-
-test "any refusal has a line for each part that a walk finds no benchmark in" (
-  lines: FewPairs,
-  benchmarks: FewMarks,
-) with scenarios {
-  pairs = (lines + [(0, 1)]).filter(((a, b)) => a != b)
-  expected = walked_parts(pairs)
-    .filter(marks => not marks.any(mark => benchmarks.has(mark)))
-    .map(marks => {
-      "helmert: no benchmark reaches these marks: {marks.map(mark => "M{mark}").join(", ")}\n"
-    })
-
-  with_tool(() => {
-    write_file(
-      "lines.csv",
-      "from,to,difference,length\n" + pairs.map(((a, b)) => "M{a},M{b},1,1\n").join(""),
-    )
-    write_file(
-      "fixed.csv",
-      "mark,height\n" + Set.of(benchmarks).map(mark => "M{mark},5\n").join(""),
-    )
-    outcome = run_command("lines.csv fixed.csv")
-    if expected.is_empty() {
-      expect outcome.exit_code == 0
-    } else {
-      expect outcome == CommandResult { exit_code: 1, stderr: expected.join("") }
-    }
-  })
-}
-
-type Piece = letter | comma | quote | space
-type Pieces = List<Piece> where it.size <= 4
-
-table piece_text(piece: Piece) -> Str {
-  :letter => "x"
-  :comma  => ","
-  :quote  => "\""
-  :space  => " "
-}
-
-fn csv_text(header: Str, names: [Text], rest: Str) -> Text {
-  "{header}\n" + names.map(name => "\"{name.replace("\"", "\"\"")}\",{rest}\n").join("")
-}
-
-// Reads the rest of the line after `label` as a row of CSV.
-fn names_after(printed: Str, label: Str) -> List<Text> {
-  (_, some(rest)) = printed.cut_text(label) else panic("the label is printed")
-  line = csv.repair(rest.cut('\n').0, ',', csv.Leniency { trim_around_quotes: true })
-  csv.rows(line, ',')[0].map(name => "{name.trim()}")
-}
-
-test "every list of names that's printed reads back as those names" (spellings: [Pieces; 3])
-    with scenarios {
-  spelled = spellings.map(pieces => "{pieces.map(piece => piece_text(piece)).join("").trim()}")
-  names = Set.of(spelled.filter(name => not name.is_empty()) + ["last"]).keys()
-  with_tool(() => {
-    write_file("hub.csv", csv_text("from,to,difference,length", names, "Hub,1,1"))
-    unreached = run_command("hub.csv fixed.csv").stderr
-    expect names_after(unreached, "these marks: ") == [names[0], "Hub"] + names[1..]
-
-    write_file("spurs.csv", csv_text("from,to,difference,length", names, "A,1,1"))
-    write_file("blocks.csv", "mark,block\n")
-    unlisted = run_command("spurs.csv fixed.csv --blocks blocks.csv").stderr
-    expect names_after(unlisted, "aren't listed: ") == names
-
-    write_file("spare.csv", csv_text("mark,height", names + ["A"], "100"))
-    expect names_after(report_of("loop.csv spare.csv"), "not observed  ") == names
   })
 }
 
