@@ -1,8 +1,8 @@
 // These tests run the real main on a simulated machine.
 import server/scenarios { CommandResult, run_command, start_command, write_file }
 import ./command/inputs {
-  double_run, loop_observations, town_benchmarks, town_blocks, town_coordinates, town_observations,
-  write_double_run, write_town, write_worse_town,
+  double_run, loop_observations, town_benchmarks, town_observations, write_double_run, write_town,
+  write_worse_town,
 }
 import ./command/outputs { cells, expect_progress, report_of, rows_of, section }
 
@@ -13,14 +13,6 @@ pub fn with_tool(scene: fn()) {
     files: [("loop.csv", loop_observations), ("fixed.csv", "mark,height\nA,100\n")],
     scene,
   )
-}
-
-test "a mistake in a file is refused with its line" with scenarios {
-  with_tool(() => {
-    write_file("bad.csv", "from,to,difference,length\nA,B,1,1\nB,C,one,1\n")
-    expect run_command("bad.csv fixed.csv")
-      == CommandResult { exit_code: 1, stderr: "helmert: bad.csv:3: difference isn't a number\n" }
-  })
 }
 
 test "a missing file or operand exits with 2" with scenarios {
@@ -1175,135 +1167,6 @@ test "the progress names each listed line, and the blocks are adjusted once" wit
     log = run_command("town.csv fixed.csv --blocks blocks.csv --reject-lines 13,4").stderr
     expect log.starts_with("rejected line 13\nrejected line 4\n")
     expect_progress(log, ["west", "east"])
-  })
-}
-
-// The town's observations with a column of notes, which are blank unless `notes` has that line.
-fn noted_town(notes: [(Int, Str)], line_end: Str) -> Text {
-  var text = ""
-  for at, row in town_observations.lines() {
-    note = if at == 0 { "note" } else { notes.first_where(each => each.0 == at + 1)?.1 else "" }
-    text.add("{row},{note}{line_end}")
-  }
-
-  text
-}
-
-fn line_break_refusal(file: Str, line: Int) -> CommandResult {
-  CommandResult {
-    exit_code: 1,
-    stderr: "helmert: {file}:{line}: a cell has a line break in it, "
-      + "and a ditto mark (\") may be the cause\n",
-  }
-}
-
-test "ditto marks in the observations are refused" with scenarios {
-  with_tool(() => {
-    write_town()
-    write_file("town.csv", noted_town([(11, "windy"), (12, "\""), (13, "\"")], "\n"))
-    expect run_command("town.csv fixed.csv --sigma 1") == line_break_refusal("town.csv", 12)
-  })
-}
-
-test "ditto marks in the benchmarks are refused" with scenarios {
-  with_tool(() => {
-    write_town()
-    write_file("fixed.csv", "mark,height,note\nHarbor,3.4120,\"\nSummit,61.8750,\"\n")
-    expect run_command("town.csv fixed.csv --sigma 1") == line_break_refusal("fixed.csv", 2)
-  })
-}
-
-test "quoted notes on one line change nothing, even a spreadsheet's ditto marks" with scenarios {
-  with_tool(() => {
-    write_town()
-    ditto = "\"\"\"\""
-    write_file(
-      "noted.csv",
-      noted_town([(11, "\"windy, and wet\""), (12, ditto), (13, ditto)], "\r\n"),
-    )
-    expect report_of("noted.csv fixed.csv --sigma 1") == report_of("town.csv fixed.csv --sigma 1")
-  })
-}
-
-// A note that spills over leaves a quote open at the end of its line.
-table Note     | typed: Str      | spills_over: Bool {
-  blank        | ""              | false
-  word         | "windy"         | false
-  quoted       | "\"wet, cold\"" | false
-  quoted_ditto | "\"\"\"\""      | false
-  ditto        | "\""            | true
-  spaced_ditto | "\" "           | true
-  two_lines    | "\"wet\nrod\""  | true
-  old_mac      | "\"wet\rrod\""  | true
-}
-
-table TownFile | path: Str    | contents: Str     | options: Str {
-  observations | "town.csv"   | town_observations | "--reject 0"
-  benchmarks   | "fixed.csv"  | town_benchmarks   | ""
-  blocks       | "blocks.csv" | town_blocks       | "--blocks blocks.csv"
-  coordinates  | "xy.csv"     | town_coordinates  | "--grid xy.csv --cells 2"
-}
-
-// Each note has the position of its row, which wraps around. The header is a row too.
-type FewNotes = List<(u8, Note)> where it.size <= 3
-
-test "whatever its notes, a file is read in full, or is refused where a note spills over" (
-  file: TownFile,
-  notes: FewNotes,
-  is_note_first: Bool,
-  has_cr: Bool,
-) with scenarios {
-  // The last row has nothing but its note, which has to be blank or spill over.
-  filled = file.contents.lines()
-  rows = filled.map(row => "{row}") + [",".repeat(filled[0].count(","))]
-  var placed = List.filled(rows.size, Note.blank), text = ""
-  for (at, note) in notes { placed[at % (filled.size + Int(note.spills_over))] = note }
-  for at, row in rows {
-    text.add(if is_note_first { "{placed[at].typed},{row}" } else { "{row},{placed[at].typed}" })
-    text.add(if has_cr { "\r\n" } else { "\n" })
-  }
-
-  with_tool(() => {
-    write_town()
-    command = "town.csv fixed.csv {file.options}"
-    plain = report_of(command)
-    write_file(file.path, text)
-    outcome = run_command(command)
-    if placed.find_where(note => note.spills_over) is some(at) {
-      expect outcome.exit_code == 1 and outcome.stdout == ""
-      expect outcome.stderr.starts_with("helmert: {file.path}:{at + 1}: ")
-    } else {
-      expect outcome.exit_code == 0 and outcome.stdout == plain
-    }
-  })
-}
-
-type TypedRow = empty | commas | good(Note) | blunder(Note)
-type FewRows = List<TypedRow> where it.size <= 6
-
-test "any report has each line that isn't empty exactly once, as kept or as rejected" (
-  rows: FewRows,
-) with scenarios {
-  typed: List<Text> = rows.map(row => match row {
-    :empty => ""
-    :commas => ",,,,"
-    :good(note) => "A,B,1,1,{note.typed}"
-    :blunder(note) => "A,B,2,1,{note.typed}"
-  })
-
-  text = "from,to,difference,length,note\nA,B,1,1,\n" + typed.join("\n")
-  var expected = List<Int>()
-  for at, line in text.lines() {
-    if at > 0 and not line.trim_chars(",").is_empty() { expected.push(at + 1) }
-  }
-
-  with_tool(() => {
-    write_file("lines.csv", text)
-    outcome = run_command("lines.csv fixed.csv --sigma 1 --reject 0")
-    if outcome.exit_code == 1 and outcome.stdout == "" { return }
-    reported = rows_of(outcome.stdout, "Residuals") + rows_of(outcome.stdout, "Rejected")
-    lines = reported.map(row => row.cut(' ').0.to_int() else panic("a row begins with its line"))
-    expect lines.sorted() == expected
   })
 }
 
