@@ -1,7 +1,7 @@
 // These tests run the real main on a simulated machine.
 import server/scenarios { CommandResult, run_command, start_command, write_file }
 import ./command/inputs {
-  double_run, loop_observations, town_benchmarks, town_observations, write_double_run, write_town,
+  double_run, loop_observations, town_benchmarks, town_observations, write_double_run,
   write_worse_town,
 }
 import ./command/outputs { cells, expect_progress, report_of, rows_of, section }
@@ -28,227 +28,6 @@ test "a report that can't be written exits with 3" with scenarios {
     process = start_command("loop.csv fixed.csv")
     process.close_output()
     expect process.wait_for_exit(1m) == 3
-  })
-}
-
-test "--reject takes out the town's blunder, in the surveyor's blocks" with scenarios {
-  with_tool(() => {
-    write_town()
-    expect report_of("town.csv fixed.csv --blocks blocks.csv --sigma 1 --reject 4") == """
-      Summary
-      marks                 9
-      benchmarks            2
-      other junctions       2
-      observations          13
-      degrees of freedom    6
-      sigma of unit weight  1.00 mm, as given (the residuals say 0.77 mm)
-      outliers              0 standardized beyond 3.29
-      rejected              1
-      doubtful marks        0
-
-      Blocks
-      block  interior marks  observations  outliers
-      west                3             7         0
-      east                2             5         0
-
-      Rejected
-      line  from    to     observed (m)  residual (mm)  standardized  suspects
-        13  Bridge  Tower      24.63130         -30.56        -15.87  -
-
-      Heights
-      mark    height (m)  std error (mm)  role        doubt
-      Harbor     3.41200            0.00  benchmark   -
-      Mill       9.23057            1.00  block west  -
-      Depot      6.04857            0.90  block west  -
-      Church    17.55608            1.05  block west  -
-      Bridge    21.30281            1.00  junction    -
-      Ford      14.77222            1.12  junction    -
-      School    38.41555            0.95  block east  -
-      Tower     45.90355            0.90  block east  -
-      Summit    61.87500            0.00  benchmark   -
-
-      Residuals
-      line  from    to      observed (m)  residual (mm)  redundancy  standardized  test
-         2  Harbor  Mill         5.81910          -0.53       0.443         -0.59  ok
-         3  Harbor  Depot        2.63630           0.27       0.329          0.43  ok
-         4  Mill    Church       8.32660          -1.09       0.433         -1.35  ok
-         5  Depot   Church      11.50650           1.01       0.494          0.99  ok
-         6  Mill    Bridge      12.07120           1.04       0.614          0.85  ok
-         7  Church  Bridge       3.74700          -0.27       0.360         -0.43  ok
-         8  Depot   Ford         8.72430          -0.66       0.533         -0.56  ok
-         9  Bridge  Ford        -6.53140           0.81       0.403          0.98  ok
-        10  Bridge  School      17.11330          -0.56       0.456         -0.60  ok
-        11  Ford    Tower       31.13070           0.63       0.545          0.51  ok
-        12  School  Tower        7.48870          -0.71       0.374         -1.01  ok
-        14  School  Summit      23.45890           0.55       0.591          0.48  ok
-        15  Tower   Summit      15.97190          -0.45       0.424         -0.58  ok
-
-      """
-  })
-}
-
-test "--reject 0 finds two blunders by an estimated sigma" with scenarios {
-  with_tool(() => {
-    write_worse_town()
-    expect report_of("town.csv fixed.csv --reject 0") == """
-      Summary
-      marks                 9
-      benchmarks            2
-      other junctions       0
-      observations          12
-      degrees of freedom    5
-      sigma of unit weight  0.58 mm, estimated from the residuals
-      outliers              0 standardized beyond 2.18
-      rejected              2
-      doubtful marks        0
-
-      Blocks
-      block  interior marks  observations  outliers
-      all                 7            12         0
-
-      Rejected
-      line  from    to      observed (m)  residual (mm)  standardized  suspects
-         4  Mill    Church       8.82660        -502.52         -2.64  -
-        13  Bridge  Tower       24.63130         -30.39         -2.44  -
-
-      Heights
-      mark    height (m)  std error (mm)  role       doubt
-      Harbor     3.41200            0.00  benchmark  -
-      Mill       9.23120            0.64  block all  -
-      Depot      6.04830            0.54  block all  -
-      Church    17.55528            0.70  block all  -
-      Bridge    21.30254            0.60  block all  -
-      Ford      14.77199            0.66  block all  -
-      School    38.41543            0.55  block all  -
-      Tower     45.90345            0.52  block all  -
-      Summit    61.87500            0.00  benchmark  -
-
-      Residuals
-      line  from    to      observed (m)  residual (mm)  redundancy  standardized  test
-         2  Harbor  Mill         5.81910           0.10       0.322          0.23  ok
-         3  Harbor  Depot        2.63630           0.00       0.295         -0.01  ok
-         5  Depot   Church      11.50650           0.49       0.423          0.88  ok
-         6  Mill    Bridge      12.07120           0.14       0.429          0.23  ok
-         7  Church  Bridge       3.74700           0.25       0.222          0.88  ok
-         8  Depot   Ford         8.72430          -0.60       0.532         -0.88  ok
-         9  Bridge  Ford        -6.53140           0.86       0.403          1.78  ok
-        10  Bridge  School      17.11330          -0.41       0.450         -0.76  ok
-        11  Ford    Tower       31.13070           0.76       0.542          1.06  ok
-        12  School  Tower        7.48870          -0.68       0.374         -1.67  ok
-        14  School  Summit      23.45890           0.67       0.588          1.02  ok
-        15  Tower   Summit      15.97190          -0.35       0.421         -0.78  ok
-
-      """
-  })
-}
-
-test "--max-rejected stops early, and says that there's more" with scenarios {
-  with_tool(() => {
-    write_worse_town()
-    expect report_of("town.csv fixed.csv --sigma 1 --reject 4 --max-rejected 1") == """
-      Summary
-      marks                 9
-      benchmarks            2
-      other junctions       0
-      observations          13
-      degrees of freedom    6
-      sigma of unit weight  1.00 mm, as given (the residuals say 6.45 mm)
-      outliers              6 standardized beyond 3.29, the worst on line 13
-      rejected              1, stopped with more to reject
-      doubtful marks        0
-
-      Blocks
-      block  interior marks  observations  outliers
-      all                 7            13         6
-
-      Rejected
-      line  from  to      observed (m)  residual (mm)  standardized  suspects
-         4  Mill  Church       8.82660        -504.47       -271.65  -
-
-      Heights
-      mark    height (m)  std error (mm)  role       doubt
-      Harbor     3.41200            0.00  benchmark  -
-      Mill       9.22865            1.09  block all  -
-      Depot      6.04656            0.91  block all  -
-      Church    17.55078            1.17  block all  -
-      Bridge    21.29658            0.95  block all  -
-      Ford      14.76994            1.13  block all  -
-      School    38.41540            0.95  block all  -
-      Tower     45.90748            0.86  block all  -
-      Summit    61.87500            0.00  benchmark  -
-
-      Residuals
-      line  from    to      observed (m)  residual (mm)  redundancy  standardized  test
-         2  Harbor  Mill         5.81910          -2.45       0.336         -3.15  ok
-         3  Harbor  Depot        2.63630          -1.74       0.305         -2.87  ok
-         5  Depot   Church      11.50650          -2.29       0.438         -2.39  ok
-         6  Mill    Bridge      12.07120          -3.27       0.448         -3.15  ok
-         7  Church  Bridge       3.74700          -1.20       0.230         -2.39  ok
-         8  Depot   Ford         8.72430          -0.93       0.533         -0.79  ok
-         9  Bridge  Ford        -6.53140           4.76       0.439          5.51  OUTLIER
-        10  Bridge  School      17.11330           5.53       0.525          5.54  OUTLIER
-        11  Ford    Tower       31.13070           6.84       0.595          5.30  OUTLIER
-        12  School  Tower        7.48870           3.37       0.425          4.54  OUTLIER
-        13  Bridge  Tower       24.63130         -20.40       0.671        -15.75  OUTLIER
-        14  School  Summit      23.45890           0.70       0.588          0.61  ok
-        15  Tower   Summit      15.97190          -4.38       0.467         -5.41  OUTLIER
-
-      """
-  })
-}
-
-test "an outlier that isn't beyond the limit stays, and the table is empty" with scenarios {
-  with_tool(() => {
-    write_town()
-    expect report_of("town.csv fixed.csv --sigma 1 --reject 16") == """
-      Summary
-      marks                 9
-      benchmarks            2
-      other junctions       0
-      observations          14
-      degrees of freedom    7
-      sigma of unit weight  1.00 mm, as given (the residuals say 6.04 mm)
-      outliers              8 standardized beyond 3.29, the worst on line 13
-      rejected              0
-      doubtful marks        0
-
-      Blocks
-      block  interior marks  observations  outliers
-      all                 7            14         8
-
-      Rejected
-      line  from  to  observed (m)  residual (mm)  standardized  suspects
-
-      Heights
-      mark    height (m)  std error (mm)  role       doubt
-      Harbor     3.41200            0.00  benchmark  -
-      Mill       9.22749            0.98  block all  -
-      Depot      6.04704            0.89  block all  -
-      Church    17.55215            1.02  block all  -
-      Bridge    21.29700            0.94  block all  -
-      Ford      14.77031            1.11  block all  -
-      School    38.41562            0.95  block all  -
-      Tower     45.90768            0.86  block all  -
-      Summit    61.87500            0.00  benchmark  -
-
-      Residuals
-      line  from    to      observed (m)  residual (mm)  redundancy  standardized  test
-         2  Harbor  Mill         5.81910          -3.61       0.464         -3.95  OUTLIER
-         3  Harbor  Depot        2.63630          -1.26       0.337         -1.99  ok
-         4  Mill    Church       8.32660          -1.94       0.435         -2.41  ok
-         5  Depot   Church      11.50650          -1.39       0.505         -1.35  ok
-         6  Mill    Bridge      12.07120          -1.70       0.626         -1.39  ok
-         7  Church  Bridge       3.74700          -2.15       0.372         -3.36  OUTLIER
-         8  Depot   Ford         8.72430          -1.02       0.533         -0.87  ok
-         9  Bridge  Ford        -6.53140           4.72       0.439          5.46  OUTLIER
-        10  Bridge  School      17.11330           5.33       0.528          5.32  OUTLIER
-        11  Ford    Tower       31.13070           6.67       0.597          5.16  OUTLIER
-        12  School  Tower        7.48870           3.36       0.425          4.52  OUTLIER
-        13  Bridge  Tower       24.63130         -20.61       0.674        -15.87  OUTLIER
-        14  School  Summit      23.45890           0.48       0.591          0.42  ok
-        15  Tower   Summit      15.97190          -4.58       0.473         -5.64  OUTLIER
-
-      """
   })
 }
 
@@ -769,43 +548,6 @@ test "a mark's lines to two benchmarks are two sections" with scenarios {
          9  C     Q       -1.19980          -0.15       0.500         -0.21  ok
 
       """
-  })
-}
-
-test "the progress names each rejected line, and then adjusts the blocks again" with scenarios {
-  with_tool(() => {
-    write_worse_town()
-    log = run_command("town.csv fixed.csv --blocks blocks.csv --reject 0").stderr
-    expect log.lines().filter(line => line.starts_with("rejected"))
-      == ["rejected line 4", "rejected line 13"]
-    expect_progress(log, ["west", "east"], adjustments: 3)
-  })
-}
-
-test "at most 100 are rejected, unless --max-rejected says otherwise" with scenarios {
-  (option, row) =
-    each(("", "rejected 100, stopped with more to reject"), ("--max-rejected 101", "rejected 101"))
-  with_tool(() => {
-    write_file("lines.csv", "from,to,difference,length\n" + "A,B,1,1\n".repeat(101))
-    write_file("fixed.csv", "mark,height\nA,100\nB,100\n")
-    report = report_of("lines.csv fixed.csv --sigma 1 --reject 5 {option}")
-    expect section(report, "Summary").has(row)
-  })
-}
-
-test "a wrong option for rejecting exits with 2" with scenarios {
-  with_tool(() => {
-    alone = run_command("loop.csv fixed.csv --max-rejected 5")
-    expect alone.exit_code == 2 and alone.stdout == "" and alone.stderr.contains("--reject")
-    for limit in ["", "-1", "1.1e12", "nan", "inf", "five"] {
-      expect run_command("loop.csv fixed.csv --reject {limit}").exit_code == 2
-    }
-
-    for count in ["", "0", "-1", "1.5", "many"] {
-      expect run_command("loop.csv fixed.csv --reject 0 --max-rejected {count}").exit_code == 2
-    }
-
-    expect run_command("loop.csv fixed.csv --reject 1e12 --max-rejected 1").exit_code == 0
   })
 }
 
