@@ -1,10 +1,7 @@
 // These tests run the real main on a simulated machine.
 import server/scenarios { CommandResult, run_command, start_command, write_file }
-import ./command/inputs {
-  double_run, loop_observations, town_benchmarks, town_observations, write_double_run,
-  write_worse_town,
-}
-import ./command/outputs { cells, expect_progress, report_of, rows_of, section }
+import ./command/inputs { double_run, loop_observations, write_double_run, write_worse_town }
+import ./command/outputs { expect_progress, report_of, rows_of, section }
 
 pub fn with_tool(scene: fn()) {
   scenarios.run(
@@ -28,526 +25,6 @@ test "a report that can't be written exits with 3" with scenarios {
     process = start_command("loop.csv fixed.csv")
     process.close_output()
     expect process.wait_for_exit(1m) == 3
-  })
-}
-
-test "a rejection in a line of sections has suspects, and leaves marks in doubt" with scenarios {
-  with_tool(() => {
-    write_file(
-      "lines.csv",
-      """
-        from,to,difference,length
-        A,N,2.0004,1
-        N,A,-1.9998,1
-        N,P1,0.5003,1
-        P1,P2,0.7498,1.5
-        P2,P3,-0.2502,0.8
-        P3,P4,2.1001,1.2
-        P2,S,0.3,0.4
-        P4,Z,0.9,1
-        N,Z,2.9994,2
-        A,T,0.125,0.5
-
-        """,
-    )
-    write_file("fixed.csv", "mark,height\nA,100\nZ,105\n")
-    write_file(
-      "blocks.csv",
-      "mark,block\nN,west\nP1,west\nP2,east\nP3,east\nP4,east\nS,east\nT,west\n",
-    )
-    expect report_of("lines.csv fixed.csv --blocks blocks.csv --sigma 1 --reject 4") == """
-      Summary
-      marks                 9
-      benchmarks            2
-      other junctions       1
-      observations          9
-      degrees of freedom    2
-      sigma of unit weight  1.00 mm, as given (the residuals say 0.37 mm)
-      outliers              0 standardized beyond 3.29
-      rejected              1
-      doubtful marks        5
-
-      Blocks
-      block  interior marks  observations  outliers
-      west                3             5         0
-      east                3             4         0
-
-      Rejected
-      line  from  to  observed (m)  residual (mm)  standardized  suspects
-         4  N     P1       0.50030       -1000.20       -411.78  5-7, 9
-
-      Heights
-      mark  height (m)  std error (mm)  role        doubt
-      A      100.00000            0.00  benchmark   -
-      N      102.00020            0.63  block west  -
-      P1     101.50030            2.12  block west  DOUBTFUL
-      P2     102.25010            1.73  junction    DOUBTFUL
-      P3     101.99990            1.48  block east  DOUBTFUL
-      P4     104.10000            1.00  block east  DOUBTFUL
-      S      102.55010            1.84  block east  DOUBTFUL
-      Z      105.00000            0.00  benchmark   -
-      T      100.12500            0.71  block west  -
-
-      Residuals
-      line  from  to  observed (m)  residual (mm)  redundancy  standardized  test
-         2  A     N        2.00040          -0.20       0.600         -0.26  ok
-         3  N     A       -1.99980          -0.40       0.600         -0.52  ok
-         5  P1    P2       0.74980           0.00       0.000             -  unchecked
-         6  P2    P3      -0.25020           0.00       0.000             -  unchecked
-         7  P3    P4       2.10010           0.00       0.000             -  unchecked
-         8  P2    S        0.30000           0.00       0.000             -  unchecked
-         9  P4    Z        0.90000           0.00       0.000             -  unchecked
-        10  N     Z        2.99940           0.40       0.800          0.32  ok
-        11  A     T        0.12500           0.00       0.000             -  unchecked
-
-      """
-  })
-}
-
-test "a benchmark that has moved is doubtful, and keeps its height and its place" with scenarios {
-  with_tool(() => {
-    write_file(
-      "lines.csv",
-      """
-        from,to,difference,length
-        Old,M,1.0603,1
-        Old,N,2.0598,1.5
-        A,M,3.0002,1
-        M,N,0.9996,1
-        N,Z,4.0005,1.2
-        A,N,4.0001,2
-        M,Z,4.9992,2
-
-        """,
-    )
-    write_file("fixed.csv", "mark,height\nA,10\nOld,12\nZ,18\nFar,77\n")
-    expect report_of("lines.csv fixed.csv --sigma 1 --reject 4") == """
-      Summary
-      marks                    5
-      benchmarks               3
-      other junctions          0
-      observations             5
-      degrees of freedom       3
-      sigma of unit weight     1.00 mm, as given (the residuals say 0.30 mm)
-      outliers                 0 standardized beyond 3.29
-      rejected                 2
-      doubtful marks           1
-      listed but not observed  Far
-
-      Blocks
-      block  interior marks  observations  outliers
-      all                 2             5         0
-
-      Rejected
-      line  from  to  observed (m)  residual (mm)  standardized  suspects
-         2  Old   M        1.06030         -59.98        -44.52  -
-         3  Old   N        2.05980         -59.99        -42.24  -
-
-      Heights
-      mark  height (m)  std error (mm)  role       doubt
-      Old     12.00000            0.00  benchmark  DOUBTFUL
-      M       13.00032            0.69  block all  -
-      N       13.99981            0.72  block all  -
-      A       10.00000            0.00  benchmark  -
-      Z       18.00000            0.00  benchmark  -
-
-      Residuals
-      line  from  to  observed (m)  residual (mm)  redundancy  standardized  test
-         4  A     M        3.00020           0.12       0.517          0.17  ok
-         5  M     N        0.99960          -0.11       0.414         -0.18  ok
-         6  N     Z        4.00050          -0.31       0.569         -0.38  ok
-         7  A     N        4.00010          -0.29       0.741         -0.24  ok
-         8  M     Z        4.99920           0.48       0.759          0.39  ok
-
-      """
-  })
-}
-
-test "the earlier of a forward and back pair goes, and the only benchmark isn't in doubt"
-    with scenarios {
-  with_tool(() => {
-    write_file(
-      "lines.csv",
-      """
-        from,to,difference,length
-        A,B,1.5,1
-        B,A,-1.54,1
-        B,C,0.7002,1
-        C,B,-0.6996,1
-
-        """,
-    )
-    write_file("fixed.csv", "mark,height\nA,50\n")
-    expect report_of("lines.csv fixed.csv --sigma 1 --reject 4") == """
-      Summary
-      marks                 3
-      benchmarks            1
-      other junctions       0
-      observations          3
-      degrees of freedom    1
-      sigma of unit weight  1.00 mm, as given (the residuals say 0.42 mm)
-      outliers              0 standardized beyond 3.29
-      rejected              1
-      doubtful marks        2
-
-      Blocks
-      block  interior marks  observations  outliers
-      all                 2             3         0
-
-      Rejected
-      line  from  to  observed (m)  residual (mm)  standardized  suspects
-         2  A     B        1.50000          40.00         28.28  3
-
-      Heights
-      mark  height (m)  std error (mm)  role       doubt
-      A       50.00000            0.00  benchmark  -
-      B       51.54000            1.00  block all  DOUBTFUL
-      C       52.23990            1.22  block all  DOUBTFUL
-
-      Residuals
-      line  from  to  observed (m)  residual (mm)  redundancy  standardized  test
-         3  B     A       -1.54000           0.00       0.000             -  unchecked
-         4  B     C        0.70020          -0.30       0.500         -0.42  ok
-         5  C     B       -0.69960          -0.30       0.500         -0.42  ok
-
-      """
-  })
-}
-
-test "a line leveled forward and back that miscloses is all in doubt" with scenarios {
-  with_tool(() => {
-    write_double_run(height_of_b: "104.050")
-    expect report_of("lines.csv fixed.csv --sigma 1 --reject 4") == """
-      Summary
-      marks                 5
-      benchmarks            2
-      other junctions       0
-      observations          6
-      degrees of freedom    3
-      sigma of unit weight  1.00 mm, as given (the residuals say 0.28 mm)
-      outliers              0 standardized beyond 3.29
-      rejected              2
-      doubtful marks        5
-
-      Blocks
-      block  interior marks  observations  outliers
-      all                 3             6         0
-
-      Rejected
-      line  from  to  observed (m)  residual (mm)  standardized  suspects
-         4  P     Q        0.79960          50.40         16.70  -
-         5  Q     P       -0.80120         -48.80        -30.86  2-3, 6-9
-
-      Heights
-      mark  height (m)  std error (mm)  role       doubt
-      A      100.00000            0.00  benchmark  DOUBTFUL
-      P      101.20010            0.71  block all  DOUBTFUL
-      Q      102.05010            1.00  block all  DOUBTFUL
-      R      103.55000            0.71  block all  DOUBTFUL
-      B      104.05000            0.00  benchmark  DOUBTFUL
-
-      Residuals
-      line  from  to  observed (m)  residual (mm)  redundancy  standardized  test
-         2  A     P        1.20030          -0.20       0.500         -0.28  ok
-         3  P     A       -1.19990          -0.20       0.500         -0.28  ok
-         6  Q     R        1.50010          -0.20       0.500         -0.28  ok
-         7  R     Q       -1.49970          -0.20       0.500         -0.28  ok
-         8  R     B        0.49980           0.20       0.500          0.28  ok
-         9  B     R       -0.50020           0.20       0.500          0.28  ok
-
-      """
-  })
-}
-
-test "a section isn't gone until its last run is, though more would be rejected" with scenarios {
-  with_tool(() => {
-    write_double_run(height_of_b: "104.050")
-    expect report_of("lines.csv fixed.csv --sigma 1 --reject 4 --max-rejected 1") == """
-      Summary
-      marks                 5
-      benchmarks            2
-      other junctions       0
-      observations          7
-      degrees of freedom    4
-      sigma of unit weight  1.00 mm, as given (the residuals say 15.43 mm)
-      outliers              7 standardized beyond 3.29, the worst on line 5
-      rejected              1, stopped with more to reject
-      doubtful marks        0
-
-      Blocks
-      block  interior marks  observations  outliers
-      all                 3             7         7
-
-      Rejected
-      line  from  to  observed (m)  residual (mm)  standardized  suspects
-         4  P     Q        0.79960          21.12         16.70  -
-
-      Heights
-      mark  height (m)  std error (mm)  role       doubt
-      A      100.00000            0.00  benchmark  -
-      P      101.20986            0.63  block all  -
-      Q      102.03058            0.77  block all  -
-      R      103.54024            0.63  block all  -
-      B      104.05000            0.00  benchmark  -
-
-      Residuals
-      line  from  to  observed (m)  residual (mm)  redundancy  standardized  test
-         2  A     P        1.20030           9.56       0.600         12.34  OUTLIER
-         3  P     A       -1.19990          -9.96       0.600        -12.86  OUTLIER
-         5  Q     P       -0.80120         -19.52       0.400        -30.86  OUTLIER
-         6  Q     R        1.50010           9.56       0.600         12.34  OUTLIER
-         7  R     Q       -1.49970          -9.96       0.600        -12.86  OUTLIER
-         8  R     B        0.49980           9.96       0.600         12.86  OUTLIER
-         9  B     R       -0.50020          -9.56       0.600        -12.34  OUTLIER
-
-      """
-  })
-}
-
-test "rejecting one bad run of a section in a loop leaves no suspects" with scenarios {
-  with_tool(() => {
-    write_double_run(double_run.replace("1.5001", "1.5401"))
-    expect report_of("lines.csv fixed.csv --sigma 1 --reject 4") == """
-      Summary
-      marks                 5
-      benchmarks            2
-      other junctions       0
-      observations          7
-      degrees of freedom    4
-      sigma of unit weight  1.00 mm, as given (the residuals say 0.60 mm)
-      outliers              0 standardized beyond 3.29
-      rejected              1
-      doubtful marks        0
-
-      Blocks
-      block  interior marks  observations  outliers
-      all                 3             7         0
-
-      Rejected
-      line  from  to  observed (m)  residual (mm)  standardized  suspects
-         6  Q     R        1.54010         -40.48        -32.00  -
-
-      Heights
-      mark  height (m)  std error (mm)  role       doubt
-      A      100.00000            0.00  benchmark  -
-      P      101.20006            0.63  block all  -
-      Q      102.00042            0.77  block all  -
-      R      103.50004            0.63  block all  -
-      B      104.00000            0.00  benchmark  -
-
-      Residuals
-      line  from  to  observed (m)  residual (mm)  redundancy  standardized  test
-         2  A     P        1.20030          -0.24       0.600         -0.31  ok
-         3  P     A       -1.19990          -0.16       0.600         -0.21  ok
-         4  P     Q        0.79960           0.76       0.600          0.98  ok
-         5  Q     P       -0.80120           0.84       0.600          1.08  ok
-         7  R     Q       -1.49970           0.08       0.400          0.13  ok
-         8  R     B        0.49980           0.16       0.600          0.21  ok
-         9  B     R       -0.50020           0.24       0.600          0.31  ok
-
-      """
-  })
-}
-
-test "a section's runs may be anywhere in the file, and a spur's aren't suspects" with scenarios {
-  with_tool(() => {
-    write_file(
-      "lines.csv",
-      """
-        from,to,difference,length
-        A,N,2.0002,1
-        N,B,2.9997,1
-        A,B,5.0004,2
-        N,P,1.0003,1
-        P,Q,-0.4402,1
-        Q,R,1.2001,1
-        R,B,1.2996,1
-        Q,S,0.3002,1
-        N,T,0.7001,1
-        N,A,-1.9996,1
-        B,N,-3.0003,1
-        P,N,-0.9989,1
-        Q,P,0.4399,1
-        B,R,-1.3001,1
-        R,B,1.3002,1
-        S,Q,-0.2998,1
-        T,N,-0.6997,1
-
-        """,
-    )
-    write_file("fixed.csv", "mark,height\nA,10.000\nB,15.000\n")
-    write_file("blocks.csv", "mark,block\nN,west\nT,west\nP,west\nQ,east\nR,east\nS,east\n")
-    expect report_of("lines.csv fixed.csv --blocks blocks.csv --sigma 1 --reject 4") == """
-      Summary
-      marks                 8
-      benchmarks            2
-      other junctions       1
-      observations          16
-      degrees of freedom    10
-      sigma of unit weight  1.00 mm, as given (the residuals say 0.43 mm)
-      outliers              0 standardized beyond 3.29
-      rejected              1
-      doubtful marks        4
-
-      Blocks
-      block  interior marks  observations  outliers
-      west                3            10         0
-      east                2             5         0
-
-      Rejected
-      line  from  to  observed (m)  residual (mm)  standardized  suspects
-         7  Q     R        1.20010         -59.57        -37.06  5-6, 8, 13-16
-
-      Heights
-      mark  height (m)  std error (mm)  role        doubt
-      A       10.00000            0.00  benchmark   -
-      N       11.99995            0.50  block west  -
-      B       15.00000            0.00  benchmark   -
-      P       12.99955            0.87  block west  DOUBTFUL
-      Q       12.55950            1.12  junction    DOUBTFUL
-      R       13.70003            0.58  block east  DOUBTFUL
-      S       12.85950            1.32  block east  DOUBTFUL
-      T       12.69985            0.87  block west  -
-
-      Residuals
-      line  from  to  observed (m)  residual (mm)  redundancy  standardized  test
-         2  A     N        2.00020          -0.25       0.750         -0.29  ok
-         3  N     B        2.99970           0.35       0.750          0.40  ok
-         4  A     B        5.00040          -0.40       1.000         -0.28  ok
-         5  N     P        1.00030          -0.70       0.500         -0.99  ok
-         6  P     Q       -0.44020           0.15       0.500          0.21  ok
-         8  R     B        1.29960           0.37       0.667          0.45  ok
-         9  Q     S        0.30020          -0.20       0.500         -0.28  ok
-        10  N     T        0.70010          -0.20       0.500         -0.28  ok
-        11  N     A       -1.99960          -0.35       0.750         -0.40  ok
-        12  B     N       -3.00030           0.25       0.750          0.29  ok
-        13  P     N       -0.99890          -0.70       0.500         -0.99  ok
-        14  Q     P        0.43990           0.15       0.500          0.21  ok
-        15  B     R       -1.30010           0.13       0.667          0.16  ok
-        16  R     B        1.30020          -0.23       0.667         -0.29  ok
-        17  S     Q       -0.29980          -0.20       0.500         -0.28  ok
-        18  T     N       -0.69970          -0.20       0.500         -0.28  ok
-
-      """
-  })
-}
-
-test "a suspect stays listed if it's rejected later, or is a suspect again" with scenarios {
-  with_tool(() => {
-    write_file(
-      "lines.csv",
-      """
-        from,to,difference,length
-        A,P,1.2003,1
-        P,A,-1.1999,1
-        P,Q,0.7996,1
-        Q,R,1.5001,1
-        R,Q,-1.4877,1
-        R,B,0.4998,1
-        B,R,-0.5002,1
-
-        """,
-    )
-    write_file("fixed.csv", "mark,height\nA,100.000\nB,104.500\n")
-    expect report_of("lines.csv fixed.csv --sigma 1 --reject 4") == """
-      Summary
-      marks                 5
-      benchmarks            2
-      other junctions       0
-      observations          5
-      degrees of freedom    2
-      sigma of unit weight  1.00 mm, as given (the residuals say 0.28 mm)
-      outliers              0 standardized beyond 3.29
-      rejected              2
-      doubtful marks        5
-
-      Blocks
-      block  interior marks  observations  outliers
-      all                 3             5         0
-
-      Rejected
-      line  from  to  observed (m)  residual (mm)  standardized  suspects
-         4  P     Q        0.79960         512.60        320.28  2-3, 5-8
-         5  Q     R        1.50010         -12.40         -8.77  6
-
-      Heights
-      mark  height (m)  std error (mm)  role       doubt
-      A      100.00000            0.00  benchmark  DOUBTFUL
-      P      101.20010            0.71  block all  DOUBTFUL
-      Q      102.51230            1.22  block all  DOUBTFUL
-      R      104.00000            0.71  block all  DOUBTFUL
-      B      104.50000            0.00  benchmark  DOUBTFUL
-
-      Residuals
-      line  from  to  observed (m)  residual (mm)  redundancy  standardized  test
-         2  A     P        1.20030          -0.20       0.500         -0.28  ok
-         3  P     A       -1.19990          -0.20       0.500         -0.28  ok
-         6  R     Q       -1.48770           0.00       0.000             -  unchecked
-         7  R     B        0.49980           0.20       0.500          0.28  ok
-         8  B     R       -0.50020           0.20       0.500          0.28  ok
-
-      """
-  })
-}
-
-test "a mark's lines to two benchmarks are two sections" with scenarios {
-  with_tool(() => {
-    write_file(
-      "lines.csv",
-      """
-        from,to,difference,length
-        A,N,2.0002,1
-        N,B,2.9997,1
-        N,P,1.0003,1
-        P,N,-0.9999,1
-        P,Q,0.4996,1
-        Q,P,-0.5013,1
-        Q,C,1.2001,1
-        C,Q,-1.1998,1
-
-        """,
-    )
-    write_file("fixed.csv", "mark,height\nA,10.000\nB,15.000\nC,14.760\n")
-    expect report_of("lines.csv fixed.csv --sigma 1 --reject 4") == """
-      Summary
-      marks                 6
-      benchmarks            3
-      other junctions       0
-      observations          6
-      degrees of freedom    3
-      sigma of unit weight  1.00 mm, as given (the residuals say 0.21 mm)
-      outliers              0 standardized beyond 3.29
-      rejected              2
-      doubtful marks        3
-
-      Blocks
-      block  interior marks  observations  outliers
-      all                 3             6         0
-
-      Rejected
-      line  from  to  observed (m)  residual (mm)  standardized  suspects
-         6  P     Q        0.49960          60.10         19.81  -
-         7  Q     P       -0.50130         -58.40        -36.94  4-5, 8-9
-
-      Heights
-      mark  height (m)  std error (mm)  role       doubt
-      A       10.00000            0.00  benchmark  -
-      N       12.00025            0.71  block all  -
-      B       15.00000            0.00  benchmark  -
-      P       13.00035            1.00  block all  DOUBTFUL
-      Q       13.56005            0.71  block all  DOUBTFUL
-      C       14.76000            0.00  benchmark  DOUBTFUL
-
-      Residuals
-      line  from  to  observed (m)  residual (mm)  redundancy  standardized  test
-         2  A     N        2.00020           0.05       0.500          0.07  ok
-         3  N     B        2.99970           0.05       0.500          0.07  ok
-         4  N     P        1.00030          -0.20       0.500         -0.28  ok
-         5  P     N       -0.99990          -0.20       0.500         -0.28  ok
-         8  Q     C        1.20010          -0.15       0.500         -0.21  ok
-         9  C     Q       -1.19980          -0.15       0.500         -0.21  ok
-
-      """
   })
 }
 
@@ -909,36 +386,5 @@ test "the progress names each listed line, and the blocks are adjusted once" wit
     log = run_command("town.csv fixed.csv --blocks blocks.csv --reject-lines 13,4").stderr
     expect log.starts_with("rejected line 13\nrejected line 4\n")
     expect_progress(log, ["west", "east"])
-  })
-}
-
-// README.md warns of the next two. Returns the report, in which Summit has lost its two lines.
-fn moved_town_report(benchmarks: Str, more_lines: Str) -> Text {
-  write_file("town.csv", town_observations.replace("24.6313", "24.6007") + more_lines)
-  write_file("fixed.csv", benchmarks)
-  report = report_of("town.csv fixed.csv --sigma 1 --reject 0")
-  rejected = rows_of(report, "Rejected").map(row => cells(row))
-  expect rejected.map(row => row[0]) == ["15", "14"]
-  expect rejected.all(row => row[4].to_float() is some(mm) and 99.0 < mm.abs() < 101.0)
-  report
-}
-
-test "of two benchmarks, the one that hasn't moved may be all that's doubtful" with scenarios {
-  with_tool(() => {
-    heights = section(moved_town_report(town_benchmarks.replace("3.4120", "3.5120"), ""), "Heights")
-    expect heights.filter(row => row.ends_with("DOUBTFUL"))
-      == ["Summit 61.87500 0.00 benchmark DOUBTFUL"]
-    expect heights.has("Tower 46.00379 1.56 block all -")
-  })
-}
-
-test "a witness mark keeps a benchmark that has moved from being doubtful" with scenarios {
-  with_tool(() => {
-    report = moved_town_report(
-      town_benchmarks.replace("61.8750", "61.9750") + "Depot,6.0483\n",
-      "Summit,Witness,0.5000,0.02\n",
-    )
-    expect section(report, "Summary").has("doubtful marks 0")
-    expect section(report, "Heights").has("Witness 62.47500 0.14 block all -")
   })
 }

@@ -27,6 +27,10 @@ pub fn rows_of(report: Str, title: Str) -> List<Text> { section(report, title)[1
 
 pub fn cells(row: Str) -> List<Text> { row.words().map(word => "{word}") }
 
+pub fn doubtful_marks(report: Str) -> List<Text> {
+  rows_of(report, "Heights").filter(row => row.ends_with(" DOUBTFUL")).map(row => cells(row)[0])
+}
+
 // All of a report that the division mustn't change.
 pub fn results(report: Str) -> List<Text> {
   heights = section(report, "Heights").map(line => line.words().list().first_items(3).join(" "))
