@@ -4,7 +4,7 @@ import ../main { with_tool }
 import ../model
 import ../samples { Layout, Survey }
 import ./inputs { write_survey }
-import ./outputs { cells, report_of, rows_of, saved_report }
+import ./outputs { cells, report_of, rows_of, saved_report, section }
 
 test "a loop's misclosure is shared out by length" with scenarios {
   with_tool(() => {
@@ -46,6 +46,18 @@ test "the summary says when sigma is assumed, and names an unused benchmark" wit
     report = report_of("spur.csv fixed.csv")
     expect report.contains("1.00 mm, assumed, since no observation is redundant\n")
     expect report.contains("listed but not observed  b\n")
+  })
+}
+
+test "with no redundancy, each error grows along its route, and nothing is tested" with scenarios {
+  with_tool(() => {
+    write_file("lines.csv", "from,to,difference,length\nA,B,-1.2504,4\nC,B,0.3101,2.25\n")
+    write_file("fixed.csv", "mark,height\nA,0.500\nFar,77\n")
+    report = report_of("lines.csv fixed.csv")
+    expect section(report, "Heights").last_items(2)
+      == ["B -0.75040 2.00 block all", "C -1.06050 2.50 block all"]
+    expect rows_of(report, "Residuals").all(row => row.ends_with(" unchecked"))
+    expect report == saved_report("no_redundancy")
   })
 }
 

@@ -1,7 +1,7 @@
 // Dividing by the surveyor's own blocks, with --blocks.
 import server/scenarios { CommandResult, run_command, write_file }
 import ../main { with_tool }
-import ./inputs { write_town }
+import ./inputs { town_blocks, write_town }
 import ./outputs { expect_progress, report_of, results, rows_of, section }
 
 test "the surveyor's blocks give the undivided results, and each one's progress" with scenarios {
@@ -30,6 +30,17 @@ test "a division has to list every mark but the benchmarks, and may list more" w
     expect results(report) == results(report_of("loop.csv fixed.csv"))
     expect section(report, "Blocks").size == 1
     expect section(report, "Summary").has("listed but not observed Z")
+  })
+}
+
+test "a mark that's left out is refused, but not one whose block is blank" with scenarios {
+  with_tool(() => {
+    write_town()
+    write_file("blocks.csv", town_blocks.replace("School,east\n", ""))
+    expect run_command("town.csv fixed.csv --blocks blocks.csv") == CommandResult {
+      exit_code: 1,
+      stderr: "helmert: blocks.csv: these marks aren't listed: School\n",
+    }
   })
 }
 

@@ -1,8 +1,18 @@
 // Dividing along a grid, with --grid and --cells.
 import server/scenarios { CommandResult, run_command, write_file }
 import ../main { with_tool }
-import ./inputs { write_town }
-import ./outputs { report_of, results, rows_of, section }
+import ./inputs { mended_town_observations, write_town }
+import ./outputs { report_of, results, rows_of, saved_report, section }
+
+test "a small network gets one cell by default" with scenarios {
+  with_tool(() => {
+    write_town()
+    write_file("town.csv", mended_town_observations)
+    report = report_of("town.csv fixed.csv --grid xy.csv")
+    expect rows_of(report, "Blocks") == ["r1c1 7 14 0"]
+    expect report == saved_report("town_mended")
+  })
+}
 
 test "a grid of any size gives the undivided results" with scenarios {
   (option, blocks) = each(("", 1), ("--cells 2", 4), ("--cells 9223372036854775807", 7))

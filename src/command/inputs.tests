@@ -7,6 +7,7 @@ pub const loop_observations = "from,to,difference,length\nA,B,1.000,1\nB,C,2.000
 
 // The example in README.md, which has a blunder of 30 mm on line 13.
 pub const town_observations: Str = embed "../../examples/observations.csv"
+pub const mended_town_observations = town_observations.replace("24.6313", "24.6007")
 pub const town_benchmarks: Str = embed "../../examples/benchmarks.csv"
 pub const town_blocks: Str = embed "../../examples/blocks.csv"
 pub const town_coordinates: Str = embed "../../examples/coordinates.csv"

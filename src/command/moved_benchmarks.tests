@@ -1,7 +1,7 @@
 // What --reject makes of a benchmark that has moved, and when it can't tell.
 import server/scenarios { write_file }
 import ../main { with_tool }
-import ./inputs { town_benchmarks, town_observations }
+import ./inputs { mended_town_observations, town_benchmarks }
 import ./outputs { cells, doubtful_marks, report_of, rows_of, saved_report, section }
 
 test "a benchmark that has moved is doubtful, and keeps its height and its place" with scenarios {
@@ -30,7 +30,7 @@ test "a benchmark that has moved is doubtful, and keeps its height and its place
 
 // README.md warns of the next two. Returns the report, in which Summit has lost its two lines.
 fn moved_town_report(benchmarks: Str, more_lines: Str) -> Text {
-  write_file("town.csv", town_observations.replace("24.6313", "24.6007") + more_lines)
+  write_file("town.csv", mended_town_observations + more_lines)
   write_file("fixed.csv", benchmarks)
   report = report_of("town.csv fixed.csv --sigma 1 --reject 0")
   rejected = rows_of(report, "Rejected").map(row => cells(row))
@@ -41,7 +41,7 @@ fn moved_town_report(benchmarks: Str, more_lines: Str) -> Text {
 
 test "of two benchmarks, the one that hasn't moved may be all that's doubtful" with scenarios {
   with_tool(() => {
-    heights = section(moved_town_report(town_benchmarks.replace("3.4120", "3.5120"), ""), "Heights")
+    heights = rows_of(moved_town_report(town_benchmarks.replace("3.4120", "3.5120"), ""), "Heights")
     expect heights.filter(row => row.ends_with("DOUBTFUL"))
       == ["Summit 61.87500 0.00 benchmark DOUBTFUL"]
     expect heights.has("Tower 46.00379 1.56 block all -")

@@ -2,13 +2,62 @@
 import server/scenarios { CommandResult, run_command, write_file }
 import ../main { with_tool }
 import ./inputs { town_benchmarks, town_blocks, town_coordinates, town_observations, write_town }
-import ./outputs { report_of, rows_of }
+import ./outputs { cells, report_of, rows_of, saved_report }
+
+test "columns may be in any order and case, and each row has a length or a weight" with scenarios {
+  with_tool(() => {
+    write_file(
+      "lines.csv",
+      """
+        Weight,TO, From ,crew,Difference,length
+        4,B,A,north,1.2004,
+        ,C, B ,north,0.8011,2
+        0.8,A,C,south,-1.9987,
+        ,,,,,
+
+        """,
+    )
+    write_file("fixed.csv", "Height,Mark\n50.000,A\n")
+    report = report_of("lines.csv fixed.csv")
+    expect rows_of(report, "Residuals").map(row => cells(row)[..4].join(" "))
+      == ["2 A B 1.20040", "3 B C 0.80110", "4 C A -1.99870"]
+    expect report == saved_report("columns_in_any_order")
+  })
+}
+
+test "a row that begins with # isn't a comment" with scenarios {
+  with_tool(() => {
+    write_file(
+      "lines.csv",
+      """
+        from,to,difference,length
+        A,B,1.0003,1
+        B,C,2.0004,2
+        #B,C,2.0504,2
+        A,C,3.0001,3
+        A,Z,5.0008,4
+
+        """,
+    )
+    write_file("fixed.csv", "mark,height\nA,100\nZ,105\n")
+    report = report_of("lines.csv fixed.csv --sigma 1")
+    expect rows_of(report, "Heights").has("#B 100.95000 1.87 block all")
+    expect report == saved_report("hash_row")
+  })
+}
 
 test "a mistake in a file is refused with its line" with scenarios {
   with_tool(() => {
     write_file("bad.csv", "from,to,difference,length\nA,B,1,1\nB,C,one,1\n")
     expect run_command("bad.csv fixed.csv")
       == CommandResult { exit_code: 1, stderr: "helmert: bad.csv:3: difference isn't a number\n" }
+
+    write_town()
+    write_file("town.csv", town_observations.replace("3.7470,1.1", "3.7470,0"))
+    expect run_command("town.csv fixed.csv") == CommandResult {
+      exit_code: 1,
+      stderr: "helmert: town.csv:7: length has to be positive, and at least 1e-12\n",
+    }
   })
 }
 

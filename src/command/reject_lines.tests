@@ -1,7 +1,7 @@
 // Rejecting the lines that the surveyor lists, with --reject-lines.
 import server/scenarios { CommandResult, run_command, write_file }
 import ../main { with_tool }
-import ./inputs { loop_observations, double_run, write_double_run, write_worse_town }
+import ./inputs { double_run, loop_observations, write_double_run, write_town, write_worse_town }
 import ./outputs { doubtful_marks, expect_progress, report_of, rows_of, saved_report, section }
 
 test "a listed line is rejected without --reject" with scenarios {
@@ -182,5 +182,11 @@ test "a listed line that's the only route left to some marks is refused" with sc
       == CommandResult { exit_code: 1, stderr: "helmert: line 5 {refusal}: D, E\n" }
     expect run_command("spur.csv fixed.csv --reject 0 --reject-lines 3,2")
       == CommandResult { exit_code: 1, stderr: "rejected line 3\nhelmert: line 2 {refusal}: B\n" }
+
+    write_town()
+    expect run_command("town.csv fixed.csv --reject-lines 3,5,8") == CommandResult {
+      exit_code: 1,
+      stderr: "rejected line 3\nrejected line 5\nhelmert: line 8 {refusal}: Depot\n",
+    }
   })
 }

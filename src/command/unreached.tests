@@ -2,7 +2,7 @@
 import server/scenarios { CommandResult, run_command, write_file }
 import ../main { with_tool }
 import ../samples { SampleMark }
-import ./inputs { loop_observations }
+import ./inputs { loop_observations, town_observations, write_town }
 
 test "a network with unreached parts is refused, and their marks are named" with scenarios {
   with_tool(() => {
@@ -11,6 +11,17 @@ test "a network with unreached parts is refused, and their marks are named" with
       exit_code: 1,
       stderr: "helmert: no benchmark reaches these marks: P, Q, R\n"
         + "helmert: no benchmark reaches these marks: X, Y\n",
+    }
+  })
+}
+
+test "one unreached part is enough, though two benchmarks hold the rest" with scenarios {
+  with_tool(() => {
+    write_town()
+    write_file("town.csv", town_observations + "Quay,Lock,0.4120,0.6\nLock,Weir,0.2210,0.4\n")
+    expect run_command("town.csv fixed.csv") == CommandResult {
+      exit_code: 1,
+      stderr: "helmert: no benchmark reaches these marks: Quay, Lock, Weir\n",
     }
   })
 }

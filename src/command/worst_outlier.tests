@@ -6,7 +6,7 @@ import ../model
 import ../network { Network }
 import ../samples { Layout, Survey }
 import ./inputs { write_survey }
-import ./outputs { report_of, section }
+import ./outputs { report_of, rows_of }
 
 test "the worst outlier is one that's flagged, though another rounds to the same" with scenarios {
   with_tool(() => {
@@ -34,7 +34,7 @@ test "the worst outlier is the misread line, though a good one prints the same" 
     )
     report = report_of("lines.csv fixed.csv")
     expect report.contains("2 standardized beyond 1.98, the worst on line 3\n")
-    expect section(report, "Residuals")[1..3]
+    expect rows_of(report, "Residuals")[..2]
       == ["2 A B 1.00000 499.38 0.501 2.00 OUTLIER", "3 B A -2.00000 500.62 0.501 2.00 OUTLIER"]
   })
 }
