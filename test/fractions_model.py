@@ -1,4 +1,4 @@
-"""What the scripts that compare the program with exact fractions share."""
+"""The undivided solution in exact fractions, which shares no code with the program."""
 from fractions import Fraction
 
 
@@ -23,8 +23,3 @@ def solve(size, fixed, observations):
             if mark != pivot:
                 rows[mark] = [entry - row[pivot] * above for entry, above in zip(row, rows[pivot])]
     return [row[-1] for row in rows], [row[size:-1] for row in rows]
-
-
-def write_csv(path, header, rows):
-    with open(path, "w") as file:
-        file.write("\n".join([header] + rows))

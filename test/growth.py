@@ -4,9 +4,7 @@
 Each network is timed against a plain chain of as many observations. These are processor times, so
 a slow or a busy machine changes both alike.
 """
-import os
-import resource
-import subprocess
+from program import run, write_csv
 
 SIZE = 100_000
 
@@ -16,18 +14,10 @@ MAX_RATIO = 10
 
 def seconds(pairs, block_of):
     marks = dict.fromkeys(mark for pair in pairs for mark in pair)
-    for path, rows in [
-        ("lines.csv", ["from,to,difference,length"] + [f"{a},{b},0.5,1" for a, b in pairs]),
-        ("fixed.csv", ["mark,height", f"{pairs[-1][-1]},100"]),
-        ("blocks.csv", ["mark,block"] + [f"{mark},{block_of(mark)}" for mark in marks]),
-    ]:
-        with open(path, "w") as file:
-            file.write("\n".join(rows))
-
-    before = resource.getrusage(resource.RUSAGE_CHILDREN).ru_utime
-    command = [os.environ["PROGRAM"], "lines.csv", "fixed.csv", "--blocks", "blocks.csv"]
-    subprocess.run(command, capture_output=True, check=True)
-    return resource.getrusage(resource.RUSAGE_CHILDREN).ru_utime - before
+    write_csv("observations.csv", "from,to,difference,length", [(a, b, 0.5, 1) for a, b in pairs])
+    write_csv("benchmarks.csv", "mark,height", [(pairs[-1][-1], 100)])
+    write_csv("blocks.csv", "mark,block", [(mark, block_of(mark)) for mark in marks])
+    return run(["--blocks", "blocks.csv"]).seconds
 
 
 def network(neighbors):

@@ -7,13 +7,12 @@ Each network is run in several divisions, which all have to reject the same line
 suspects. In some, most lines are leveled two or three times.
 """
 import math
-import os
 import random
-import subprocess
 import sys
 from fractions import Fraction
 
-from fractions_model import solve, write_csv
+from fractions_model import solve
+from program import run, write_csv
 
 NORMAL_LIMIT = 3.2905267314919
 
@@ -96,21 +95,6 @@ def choices(size, fixed, kept, is_sigma_given, limit):
     return allowed if any(qualifies(low, lows) for low in lows.values()) else allowed | {None}
 
 
-def rejected_by_program(options):
-    """Returns each rejected line with its suspects, the lines that are kept, and the marks' rows."""
-    command = [os.environ["PROGRAM"], "lines.csv", "fixed.csv"] + options
-    report = subprocess.run(command, capture_output=True, text=True, check=True).stdout
-    rejected, marks, residuals = (
-        [line.split() for line in section.splitlines()[2:]] for section in report.split("\n\n")[2:]
-    )
-
-    def lines(words):
-        ranges = [word.strip(",").split("-") for word in words if word != "-"]
-        return [line for ends in ranges for line in range(int(ends[0]), int(ends[-1]) + 1)]
-
-    return [(int(row[0]), lines(row[6:])) for row in rejected], [int(row[0]) for row in residuals], marks
-
-
 def check(seed, is_repeated=False):
     rng = random.Random(seed)
     size = rng.randint(2, 10)
@@ -128,19 +112,19 @@ def check(seed, is_repeated=False):
         difference = truth[b] - truth[a] + Fraction(miss, 1000)
         observations[line] = (a, b, difference, Fraction(10) ** rng.choice(decades))
 
-    write_csv("fixed.csv", "mark,height", [f"{mark},{float(h)}" for mark, h in fixed.items()])
-    rows = [f"{a},{b},{float(d)},{float(w)}" for a, b, d, w in observations.values()]
-    write_csv("lines.csv", "from,to,difference,weight", rows)
+    write_csv("benchmarks.csv", "mark,height", [(mark, float(h)) for mark, h in fixed.items()])
+    rows = [(a, b, float(d), float(w)) for a, b, d, w in observations.values()]
+    write_csv("observations.csv", "from,to,difference,weight", rows)
     is_sigma_given = rng.random() < 0.7
     limit = rng.choice([0, 5, 10]) if is_sigma_given else rng.choice([0, 2])
     options = ["--reject", str(limit)] + (["--sigma", "1"] if is_sigma_given else [])
-    runs = [rejected_by_program(options)]
+    runs = [run(options)]
     for blocks in ["ab", "aabc ", " "]:
-        write_csv("blocks.csv", "mark,block", [f"{mark},{rng.choice(blocks)}" for mark in range(size)])
-        runs.append(rejected_by_program(options + ["--blocks", "blocks.csv"]))
+        write_csv("blocks.csv", "mark,block", [(mark, rng.choice(blocks)) for mark in range(size)])
+        runs.append(run(options + ["--blocks", "blocks.csv"]))
 
-    rejected = runs[0][0]
-    assert all(run[0] == rejected for run in runs), (seed, "the divisions disagree")
+    rejected = runs[0].rejections()
+    assert all(each.rejections() == rejected for each in runs), (seed, "the divisions disagree")
     kept, trusted = observations, observations
     for line, suspects in rejected:
         assert line in choices(size, fixed, kept, is_sigma_given, limit), (seed, "wrong line", line)
@@ -153,7 +137,8 @@ def check(seed, is_repeated=False):
     doubtful = set(range(size)) - reached(fixed, trusted)
     if len(fixed) > 1:
         doubtful |= set(fixed) - {end for each in trusted.values() for end in each[:2]}
-    for _, kept_lines, marks in runs:
+    for each in runs:
+        kept_lines, marks = [int(row[0]) for row in each.rows("Residuals")], each.rows("Heights")
         assert kept_lines == list(kept) and len(marks) == size, seed
         assert {int(row[0]) for row in marks if row[-1] == "DOUBTFUL"} == doubtful, seed
         assert all(abs(float(row[1]) - heights[int(row[0])]) <= 6e-6 for row in marks), seed
