@@ -7,9 +7,8 @@ give the same rows, suspects and doubtful marks as finding it.
 import random
 import sys
 
-from large import expect_same, mesh, timed_run, write_csv, write_survey
-
-HEADER = ["from", "to", "difference", "length"]
+from program import run
+from surveys import GRID, expect_as_deleted, expect_same, mesh, write_observations, write_survey
 
 
 def listing(lines):
@@ -21,33 +20,31 @@ def check_as_deleted(title, pairs, count):
     lines = random.Random(4).sample(range(2, len(pairs) + 2), count)
     for line in lines:
         observations[line - 2][2] = 1e12
-    write_csv("observations.csv", HEADER, observations)
-    (_, rejected, heights, residuals), _, seconds = timed_run(listing(lines))
+    write_observations(observations)
+    report = run(GRID + listing(lines))
+    rejected = report.rows("Rejected")
     assert [(int(row[0]), row[5]) for row in rejected] == [(line, "listed") for line in lines]
 
-    # Blank rows keep the line numbers.
-    for line in lines:
-        observations[line - 2] = []
-    write_csv("observations.csv", HEADER, observations)
-    (_, plain_heights, plain_residuals), _, plain_seconds = timed_run([])
-    expect_same(residuals, plain_residuals)
-    expect_same(sorted(row[:3] for row in heights), sorted(row[:3] for row in plain_heights))
-    print(f"{title} of {len(pairs)}: {seconds:.1f} s with {count} listed, {plain_seconds:.1f} s without")
+    plain = expect_as_deleted(report, observations)
+    times = f"{report.seconds:.1f} s with {count} listed, {plain.seconds:.1f} s without"
+    print(f"{title} of {len(pairs)}: {times}")
 
 
 def check_as_found(pairs):
     _, _, observations = write_survey(pairs)
     for at in random.Random(5).sample(range(len(pairs)), 6):
         observations[at][2] += 0.5
-    write_csv("observations.csv", HEADER, observations)
-    (blocks, found, heights, residuals), _, _ = timed_run(["--reject", "5"])
-    assert len(found) == 6 and any(row[-1] == "DOUBTFUL" for row in heights)
+    write_observations(observations)
+    finding = run(GRID + ["--reject", "5"])
+    found = finding.rows("Rejected")
+    assert len(found) == 6 and any(row[-1] == "DOUBTFUL" for row in finding.rows("Heights"))
 
     for count, more in [(6, []), (4, ["--reject", "5", "--max-rejected", "2"])]:
-        sections, _, _ = timed_run(listing(row[0] for row in found[:count]) + more)
+        report = run(GRID + listing(row[0] for row in found[:count]) + more)
         rejected = [row[:5] + ["listed"] + row[6:] for row in found[:count]] + found[count:]
-        for rows, expected in zip(sections, [blocks, rejected, heights, residuals], strict=True):
-            expect_same(rows, expected)
+        expect_same(report.rows("Rejected"), rejected)
+        for title in ["Blocks", "Heights", "Residuals"]:
+            expect_same(report.rows(title), finding.rows(title))
 
 
 # An argument multiplies the first two networks' widths, for timing larger ones by hand.

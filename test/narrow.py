@@ -5,13 +5,11 @@ Each is timed against the same network undivided. These are processor times, so 
 machine changes both alike.
 """
 import math
-import os
 import random
-import resource
-import subprocess
 import sys
 
-from large import expect_same, name, write_csv, write_survey
+from program import run
+from surveys import GRID, expect_same, write_coordinates, write_survey
 
 # They take about as long as undivided. A grid that cuts one lengthwise can make that 1,000.
 MAX_RATIO = 5
@@ -26,25 +24,15 @@ def corridor(rows, length):
     return along + [((at, row - 1), (at, row)) for at in range(length) for row in range(1, rows)]
 
 
-def timed_run(options):
-    """Returns the rows of the heights, less their roles, and the processor time."""
-    before = resource.getrusage(resource.RUSAGE_CHILDREN).ru_utime
-    command = [os.environ["PROGRAM"], "observations.csv", "benchmarks.csv"] + options
-    run = subprocess.run(command, capture_output=True, text=True, check=True, timeout=60)
-    heights = [row.split()[:3] for row in run.stdout.split("\n\n")[2].splitlines()[2:]]
-    return heights, resource.getrusage(resource.RUSAGE_CHILDREN).ru_utime - before
-
-
 def check(title, pairs, place):
     """`place` gives the x and y of the mark at a position along a row."""
     write_survey(pairs)
-    marks = {mark for pair in pairs for mark in pair}
-    write_csv("xy.csv", ["mark", "x", "y"], [[name(mark), *place(*mark)] for mark in sorted(marks)])
-    expected, undivided = timed_run([])
-    heights, seconds = timed_run(["--grid", "xy.csv"])
-    print(f"{title}: {seconds:.2f} s on the grid, and {undivided:.2f} s undivided", flush=True)
-    assert seconds <= MAX_RATIO * undivided + SPARE_SECONDS, title
-    expect_same(heights, expected)
+    write_coordinates(pairs, place)
+    whole, divided = run([], timeout=60), run(GRID, timeout=60)
+    times = f"{divided.seconds:.2f} s on the grid, and {whole.seconds:.2f} s undivided"
+    print(f"{title}: {times}", flush=True)
+    assert divided.seconds <= MAX_RATIO * whole.seconds + SPARE_SECONDS, title
+    expect_same(divided.heights(), whole.heights())
 
 
 def check_drawn(seed):
