@@ -4,9 +4,6 @@ import ./network { Network, Observation }
 // Where a mark or an observation belongs. A block is known by its position in the list of names.
 pub type Home = block(Size) | junctions
 
-// A row of the surveyor's file of blocks.
-pub data Listing { mark: Text, block: Text? }
-
 // The home that the surveyor or the grid proposes for each mark.
 pub data Proposal { block_names: List<Text>, homes: List<Home> }
 
@@ -23,51 +20,6 @@ pub type Division {
 
 pub fn one_block(network: Network) -> Proposal {
   Proposal { block_names: ["all"], homes: List.filled(network.marks.size, Home.block(0)) }
-}
-
-// Whether some row gives that block a mark of the network.
-spec fn is_given(name: Text, network: Network, listings: [Listing]) -> Bool {
-  any each in listings {
-    each.block == name and any mark in network.marks { mark.name == each.mark }
-  }
-}
-
-// Whether `names` has each such block exactly once, and no other.
-pub spec fn are_given_blocks(names: [Text], network: Network, listings: [Listing]) -> Bool {
-  every name: Text {
-    names.count(each => each == name) == if is_given(name, network, listings) { 1 } else { 0 }
-  }
-}
-
-// A mark is proposed as a junction unless all of its rows give it the same block. The blocks come
-// in the order of their first row that has a mark of the network, and one with no such row is left
-// out.
-pub fn named_blocks(network: Network, listings: [Listing]) -> Proposal {
-  claim are_given_blocks(result.block_names, network, listings)
-
-  positions = Map.of_pairs(List.filled_by(network.marks.size, at => (network.marks[at].name, at)))
-  var numbers = Map<Text, Size>(), homes = List<Home?>.filled(network.marks.size, none)
-  prove every name: Text {
-    positions.has(name) == any mark in network.marks { mark.name == name }
-  }
-
-  for row, Listing { mark, block } in listings {
-    invariant every name: Text {
-      numbers.has(name) == is_given(name, network, listings[..row])
-    }
-
-    at = positions.get(mark) else continue
-    next = numbers.size
-    home: Home = if block is some(name) {
-      :block(numbers.get_or_insert(name, next))
-    } else {
-      :junctions
-    }
-
-    homes[at] = if homes[at] is some(earlier) and earlier != home { Home.junctions } else { home }
-  }
-
-  Proposal { block_names: numbers.keys(), homes: homes.map(home => home else Home.junctions) }
 }
 
 // Whether `groups` lists `item` once under `home`, and nowhere else.

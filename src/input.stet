@@ -1,7 +1,7 @@
 // Reads the surveyor's CSV files. Columns are found by name, and any others are ignored.
 import csv
 import unicode
-import ./division { Listing }
+import ./block_file { Listing }
 import ./grid { Point }
 import ./network { Mark, Network, Observation }
 

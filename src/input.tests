@@ -140,12 +140,3 @@ test "however a sheet is laid out, it has the same data, and a mistake has its l
   expect benchmarks_outcome(sheet.written([["mark", "height"], ["A", "1,5"], ["B", "2"]]).0)
     == "{lines[1]}: a row has a different number of cells than the header"
 }
-
-test "a mark with no block, or with two, is a junction" {
-  network = read_network("from,to,difference,length\nA,B,1,1\nC,D,1,1\n", Map())
-  listings = read_blocks("mark,block\nA,x\nB,\nC,x\nC,y\nC,x\nD,y\nD,y\nB,x\n")
-  expect division.named_blocks(network, listings) == division.Proposal {
-    block_names: ["x", "y"],
-    homes: [:block(0), :junctions, :junctions, :block(1)],
-  }
-}

@@ -3,6 +3,7 @@ import cli
 import io
 import system
 import ./adjustment
+import ./block_file
 import ./division { Division, Proposal }
 import ./fit { Fit }
 import ./grid
@@ -131,7 +132,7 @@ fn propose(options: Options, network: Network) -> (Proposal, List<Text>) {
     listings = read_file(file, input.read_blocks)
     listed = Set.of(listings.map(each => each.mark))
     check_listed(file, network, name => listed.has(name))
-    return (division.named_blocks(network, listings), listed.keys())
+    return (block_file.proposal(network, listings), listed.keys())
   }
 
   if options.grid is some(file) {
@@ -220,7 +221,7 @@ fn run(options: Options) {
     if options.blocks is not none {
       last input.read_network returned network
         and last input.read_blocks returned listings
-        and division.are_given_blocks(shown.fit.division.block_names, network, listings)
+        and block_file.are_given_blocks(shown.fit.division.block_names, network, listings)
     }
   }
 
