@@ -51,36 +51,30 @@ pub spec fn Division.home_of(self, observation: Observation) -> Home {
   }
 }
 
-// The rules for a division of this network.
-pub spec fn Division.divides(self, network: Network) -> Bool {
-  // Every mark is interior to exactly one block, or is a junction.
+// Whether dividing `network` by these homes would call for no more junctions.
+pub spec fn Division.suits(self, network: Network) -> Bool {
   @homes.size == network.marks.size
-    and (every mark, home in @homes { is_only_in(@marks, mark, home) })
-    and has_no_strays(@marks, network.marks.size, @block_names.size)
     // No observation joins the interiors of two blocks.
     and (every each in network.observations {
       not are_different_blocks(@homes[each.from], @homes[each.to])
     })
-    // Each observation counts once.
-    and (every index, each in network.observations {
-      is_only_in(@observations, index, @home_of(each))
-    })
-    and has_no_strays(@observations, network.observations.size, @block_names.size)
     // A benchmark is never interior, so it's never eliminated.
     and every index, mark in network.marks {
       if mark.fixed_height is not none { @homes[index] is :junctions }
     }
 }
 
-// Whether dividing `network` by these homes would call for no more junctions.
-pub spec fn Division.suits(self, network: Network) -> Bool {
-  @homes.size == network.marks.size
-    and (every each in network.observations {
-      not are_different_blocks(@homes[each.from], @homes[each.to])
+// The rules for a division of this network.
+pub spec fn Division.divides(self, network: Network) -> Bool {
+  @suits(network)
+    // Every mark is interior to exactly one block, or is a junction.
+    and (every mark, home in @homes { is_only_in(@marks, mark, home) })
+    and has_no_strays(@marks, network.marks.size, @block_names.size)
+    // Each observation counts once.
+    and (every index, each in network.observations {
+      is_only_in(@observations, index, @home_of(each))
     })
-    and every index, mark in network.marks {
-      if mark.fixed_height is not none { @homes[index] is :junctions }
-    }
+    and has_no_strays(@observations, network.observations.size, @block_names.size)
 }
 
 // Whether an observation of `mark` crosses between two of the proposed blocks.
