@@ -26,20 +26,17 @@ pub fn proposal(network: Network, listings: [Listing]) -> Proposal {
   claim are_given_blocks(result.block_names, network, listings)
 
   positions = Map.of_pairs(List.filled_by(network.marks.size, at => (network.marks[at].name, at)))
-  var numbers = Map<Text, Size>(), homes = List<Home?>.filled(network.marks.size, none)
+  var blocks = Map<Text, ()>(), homes = List<Home?>.filled(network.marks.size, none)
   prove every name: Text {
     positions.has(name) == any mark in network.marks { mark.name == name }
   }
 
   for row, Listing { mark, block } in listings {
-    invariant every name: Text {
-      numbers.has(name) == is_given(name, network, listings[..row])
-    }
+    invariant every name: Text { blocks.has(name) == is_given(name, network, listings[..row]) }
 
     at = positions.get(mark) else continue
-    next = numbers.size
     home: Home = if block is some(name) {
-      :block(numbers.get_or_insert(name, next))
+      :block(blocks.position_or_insert(name, ()))
     } else {
       :junctions
     }
@@ -47,5 +44,5 @@ pub fn proposal(network: Network, listings: [Listing]) -> Proposal {
     homes[at] = if homes[at] is some(earlier) and earlier != home { Home.junctions } else { home }
   }
 
-  Proposal { block_names: numbers.keys(), homes: homes.map(home => home else Home.junctions) }
+  Proposal { block_names: blocks.keys(), homes: homes.map(home => home else Home.junctions) }
 }

@@ -35,12 +35,8 @@ fn cut(network: Network, points: Map<Text, Point>, count: Cells) -> Proposal {
   rows = bands(places.map(point => point.y), count)
   columns = bands(places.map(point => point.x), count)
   in_order = List.filled_by(placed.size, at => ((rows[at], columns[at]), placed[at])).sorted()
-  var blocks = Map<(Int, Int), Size>(), homes = List.filled(marks.size, Home.junctions)
-  for (cell, mark) in in_order {
-    next = blocks.size
-    homes[mark] = :block(blocks.get_or_insert(cell, next))
-  }
-
+  var blocks = Map<(Int, Int), ()>(), homes = List.filled(marks.size, Home.junctions)
+  for (cell, mark) in in_order { homes[mark] = :block(blocks.position_or_insert(cell, ())) }
   Proposal { block_names: blocks.keys().map(((row, column)) => "r{row + 1}c{column + 1}"), homes }
 }
 

@@ -50,10 +50,10 @@ pub fn read_network(text: Str, benchmarks: Map<Text, F64>) -> Network {
     every mark in result.marks { identical(mark.fixed_height, benchmarks.get(mark.name)) }
   }
 
-  var positions = Map<Text, Size>(), observations = List<Observation>()
+  var names = Map<Text, ()>(), observations = List<Observation>()
   each_row(text, ["from", "to", "difference"], ["length", "weight"], row => {
-    from = position_of(edit positions, mark_name(row, "from"))
-    to = position_of(edit positions, mark_name(row, "to"))
+    from = names.position_or_insert(mark_name(row, "from"), ())
+    to = names.position_or_insert(mark_name(row, "to"), ())
     if from == to { fail invalid(row, "from and to are the same mark") }
     difference = number(row, "difference")
     observations.push(Observation { from, to, difference, weight: weight(row), line: row.line })
@@ -63,13 +63,8 @@ pub fn read_network(text: Str, benchmarks: Map<Text, F64>) -> Network {
     fail InvalidInput { line: 1, message: "there are no observations" }
   }
 
-  marks = positions.keys().map(name => Mark { name, fixed_height: benchmarks.get(name) })
+  marks = names.keys().map(name => Mark { name, fixed_height: benchmarks.get(name) })
   Network { marks, observations }
-}
-
-fn position_of(edit positions: Map<Text, Size>, name: Str) -> Size {
-  next = positions.size
-  positions.get_or_insert(name, next)
 }
 
 // A leveled line's variance grows with its length, so one kilometer has a weight of 1.

@@ -23,7 +23,7 @@ data Planted { network: Network, heights: List<F64>, places: List<(Int, Int)> }
 
 fn planted(shape: Shape, edit rng: random.Rng) -> Planted {
   Shape { side, sections, decades, .. } = shape
-  var marks = Map<(Int, Int), Size>(), observations = List<Observation>()
+  var marks = Map<(Int, Int), ()>(), observations = List<Observation>()
 
   // The observations round the loop at each corner, with 1 for those that run clockwise and -1 for
   // the rest.
@@ -39,8 +39,8 @@ fn planted(shape: Shape, edit rng: random.Rng) -> Planted {
         loops.get_or_insert(left, []).push((observations.size, -1.0))
         weight = 10.0.pow(decades * signed_unit(edit rng))
         observations.push(Observation {
-          from: mark_at(edit marks, start),
-          to: mark_at(edit marks, end),
+          from: marks.position_or_insert(start, ()),
+          to: marks.position_or_insert(end, ()),
           difference: 0.0,
           weight,
         })
@@ -66,11 +66,6 @@ fn planted(shape: Shape, edit rng: random.Rng) -> Planted {
   var named = List.filled_by(marks.size, at => Mark { name: "M{at}" })
   for at in [0, marks.size / 3, marks.size - 1] { named[at].fixed_height = heights[at] }
   Planted { network: Network { marks: named, observations }, heights, places: marks.keys() }
-}
-
-fn mark_at(edit marks: Map<(Int, Int), Size>, place: (Int, Int)) -> Size {
-  next = marks.size
-  marks.get_or_insert(place, next)
 }
 
 fn signed_unit(edit rng: random.Rng) -> F64 { 2.0 * rng.float() - 1.0 }
