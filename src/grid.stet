@@ -5,17 +5,18 @@ import ./network { Network }
 // Smaller blocks leave more of the work to the junction system, which one core solves.
 const marks_per_block = 2000
 
-// A block of a square mesh has a border of 4 times its side, or up to 6 if the grid is askew.
+// A square block's border is 4 times its side, and one that's over twice that is too long. That
+// leaves room for a square mesh that's askew to the grid, whose borders reach about 6.
 const max_border_sides = 8.0
 
 pub data Point { x: F64, y: F64 }
 pub type Cells = Int where it >= 1, "has to be at least 1"
 
-// The grid has `cells` rows and as many columns. By default that goes by the number of marks, but
-// if such a grid would be slow, there's one cell.
+// The grid has `cells` rows and as many columns. By default it has the usual number for its marks,
+// but if such a grid would be slow, there's one cell.
 pub fn proposal(network: Network, points: Map<Text, Point>, cells: Cells?) -> Proposal {
   if cells is some(count) { return cut(network, points, count) }
-  usual = cut(network, points, default_cells(network.marks.count(mark => not mark.is_benchmark())))
+  usual = cut(network, points, usual_cells(network.marks.count(mark => not mark.is_benchmark())))
   if has_long_border(network, division.divide(network, usual)) {
     cut(network, points, 1)
   } else {
@@ -62,7 +63,7 @@ fn has_long_border(network: Network, divided: Division) -> Bool {
 }
 
 // The fewest that give a cell no more than `marks_per_block` on average.
-fn default_cells(mark_count: Size) -> Cells {
+fn usual_cells(mark_count: Size) -> Cells {
   max(mark_count - 1, 0).floor_div(marks_per_block).isqrt() + 1
 }
 

@@ -8,7 +8,7 @@ test bands {
   [], 4                       => []
 }
 
-test default_cells {
+test usual_cells {
   0    => 1
   2000 => 1
   2001 => 2

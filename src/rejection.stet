@@ -1,7 +1,7 @@
 // Rejects the lines that the surveyor listed, and then blunders one at a time, adjusting the rest
 // again after each. An observation is known by its line here, since its position changes as others
 // go.
-import ./choice { Choice }
+import ./ranking { Outlier }
 import ./division { Division, Proposal }
 import ./doubt { OnlyRoutes }
 import ./fit { Fit }
@@ -103,7 +103,7 @@ pub fn reject_blunders(
   var kept = fit_in(divided, unlisted, sigma)
   var next = policy.next_to_reject(kept)
   while rejected.size - policy.listed.size < policy.max_count
-      and next is some(Choice { position, standardized }) {
+      and next is some(Outlier { position, standardized }) {
     invariant accounts_for(old whole, kept.network, rejected)
     invariant has_same_homes(kept.division, divided)
     invariant starts_with_listed(rejected, policy.listed)
@@ -128,7 +128,7 @@ pub fn reject_blunders(
   (kept, Rejections { in_order: rejected, has_more: next is not none, is_doubtful })
 }
 
-fn Policy.next_to_reject(self, kept: Fit) -> Choice? { choice.next_to_reject(kept, try @limit) }
+fn Policy.next_to_reject(self, kept: Fit) -> Outlier? { ranking.next_to_reject(kept, try @limit) }
 
 // Returns the network without those lines. They go whatever their test says, so nothing is
 // adjusted.

@@ -1,6 +1,6 @@
 // The report that the surveyor reads.
 import unicode { format_table }
-import ./choice
+import ./ranking
 import ./fit { Fit }
 import ./network { Observation }
 import ./rejection { Rejection, Rejections }
@@ -60,7 +60,7 @@ fn Report.outliers(self) -> Text {
     else return "not tested, which takes --sigma or 2 degrees of freedom"
   count = @fit.assessment.residuals.count(each => each.verdict is :outlier)
   found = "{count} standardized beyond {fixed(limit, 2)}"
-  worst = choice.worst_outlier(@fit.assessment) else return found
+  worst = ranking.worst_outlier(@fit.assessment) else return found
   "{found}, the worst on line {@fit.network.observations[worst.position].line}"
 }
 

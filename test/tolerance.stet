@@ -5,7 +5,7 @@
 // does cancel. So each loop gets a flow, and the observations are worked out from those.
 import random
 import /src/adjustment { Adjustment }
-import /src/choice
+import /src/ranking
 import /src/division { Home, Proposal }
 import /src/network { Mark, Network, Observation }
 import /src/provisional
@@ -137,12 +137,12 @@ fn check_precision(title: Str, network: Network, found: Adjustment, whole: Adjus
   size = network.observations.size
   residual = check_within(
     "{title}: residual's share",
-    choice.precision,
+    ranking.precision,
     List.filled_by(size, at => {
       (found.residuals[at].value - whole.residuals[at].value) / largest
     }),
   )
-  redundancy = check_within("{title}: redundancy", choice.precision, List.filled_by(size, at => {
+  redundancy = check_within("{title}: redundancy", ranking.precision, List.filled_by(size, at => {
     network.observations[at].weight * (found.residuals[at].cofactor - whole.residuals[at].cofactor)
   }))
 

@@ -1,4 +1,5 @@
-// Chooses the observation to reject next, in a way that doesn't depend on the division.
+// Ranks the outliers, to find the summary's worst and the next to reject. They go by one rule, but
+// only the choice of what to reject is kept from depending on the division.
 import ./adjustment
 import ./division
 import ./fit { Fit }
@@ -16,14 +17,19 @@ const limit_margin = 1e-9
 // correction. It's thousands of times a float's own.
 pub const precision = 1e-12
 
-pub data Choice { position: Size, standardized: F64 }
+// A residual that's taken for 0 is under `statistics.negligible_length`, and no span allows for
+// that. While every observation's standard error is this many times as long, such a residual would
+// standardize to under 0.01, which is far too little to be an outlier.
+const min_error_ratio = 100.0
+
+pub data Outlier { position: Size, standardized: F64 }
 
 // Returns the largest outlier that's beyond `limit`, or the earliest that ties with it.
 //
 // The last bits of a fit vary with the division, and with the order that the blocks finish in. If
 // they could change the choice, it's made from an undivided fit, whose bits are always the same.
 // That one is refined too, so that rounding doesn't break a true tie.
-pub fn next_to_reject(fitted: Fit, limit: F64) -> Choice? {
+pub fn next_to_reject(fitted: Fit, limit: F64) -> Outlier? {
   outlier_limit = try fitted.assessment.outlier_limit
   floor = max(outlier_limit, limit * (1.0 + limit_margin))
   if is_clear(fitted, floor) { return choose(fitted.assessment, floor) }
@@ -36,16 +42,16 @@ pub fn next_to_reject(fitted: Fit, limit: F64) -> Choice? {
 }
 
 // Returns the largest outlier, or the earliest that ties with it. A close call isn't settled.
-pub fn worst_outlier(assessment: Assessment) -> Choice? {
+pub fn worst_outlier(assessment: Assessment) -> Outlier? {
   choose(assessment, try assessment.outlier_limit)
 }
 
-fn choose(assessment: Assessment, floor: F64) -> Choice? {
+fn choose(assessment: Assessment, floor: F64) -> Outlier? {
   // An unchecked observation counts as 0, which is under any floor.
   values = assessment.residuals.map(each => each.standardized else 0.0)
   least = bar(values.map(value => value.abs()), floor)
   position = try values.find_where(value => value.abs() > least)
-  Choice { position, standardized: values[position] }
+  Outlier { position, standardized: values[position] }
 }
 
 // Returns what a size has to exceed, to be beyond `floor` and to tie with the largest.
@@ -69,7 +75,7 @@ fn spans_of(fitted: Fit) -> List<Span>? {
   Fit { network, adjustment: found, assessment, .. } = fitted
   own_errors = network.observations.map(each => assessment.sigma / each.weight.sqrt())
   negligible = statistics.negligible_length(found)
-  if own_errors.any(error => error < 100.0 * negligible) { return none }
+  if own_errors.any(error => error < min_error_ratio * negligible) { return none }
 
   var largest = 0.0
   for each in assessment.residuals { largest = max(largest, each.value.abs()) }
