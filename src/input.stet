@@ -5,9 +5,14 @@ import ./block_file { Listing }
 import ./grid { Point }
 import ./network { Mark, Network, Observation }
 
-// These are far beyond any survey, and keep products of weights and heights from overflowing.
+// These are far beyond any survey, and keep products of weights and heights from overflowing. The
+// messages in this module spell them out.
 const max_magnitude = 1e12
 const min_magnitude = 1e-12
+
+// A number in an option has the same bounds as one in a file.
+pub type Positive = F64 where min_magnitude <= it <= max_magnitude, "has to be from 1e-12 to 1e12"
+pub type NonNegative = F64 where 0.0 <= it <= max_magnitude, "has to be from 0 to 1e12"
 
 const line_breaks = ascii_set("\r\n")
 

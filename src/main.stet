@@ -7,7 +7,7 @@ import ./block_file
 import ./division { Division, Proposal }
 import ./fit { Fit }
 import ./grid
-import ./input { InvalidInput }
+import ./input { InvalidInput, NonNegative, Positive }
 import ./junctions { Junctions }
 import ./line_list
 import ./network { Network }
@@ -78,8 +78,8 @@ data Options {
   blocks: cli.File?,         // CSV of mark and block, to divide the marks by
   grid: cli.File?,           // CSV of mark, x and y, to divide the marks along a grid
   cells: grid.Cells?,        // rows and columns of the grid (default: to suit the network)
-  sigma: Sigma?,             // standard error of 1 km or of weight 1, in mm (default: estimate it)
-  reject: Limit?,            // reject outliers standardized beyond this, one at a time
+  sigma: Positive?,          // standard error of 1 km or of weight 1, in mm (default: estimate it)
+  reject: NonNegative?,      // reject outliers standardized beyond this, one at a time
   max_rejected: Count?,      // stop after this many rejections (default: 100)
   reject_lines: List<Text>,  // reject the observations on these lines first, such as 14,9
 }
@@ -90,8 +90,6 @@ data Options {
     "--reject-lines takes whole numbers from 1 up, with single commas between",
     not line_list.has_repeat(reject_lines), "--reject-lines has a number twice"
 
-type Sigma = F64 where 1e-12 <= it <= 1e12, "has to be from 1e-12 to 1e12"
-type Limit = F64 where 0.0 <= it <= 1e12, "has to be from 0 to 1e12"
 type Count = Int where it >= 1, "has to be at least 1"
 
 const default_max_rejected = 100
