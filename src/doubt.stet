@@ -6,12 +6,12 @@ import ./reach
 
 // The lines that some mark has no route to the benchmarks without, in the network's order. A
 // section is all the observations between the same two marks, in either direction.
-pub data OnlyRoutes {
+data OnlyRoutes {
   sections: Set<Size>,      // Every line of each section that's an only route.
   observations: Set<Size>,  // Those that are alone in their section, and so are one themselves.
 }
 
-pub fn only_routes(network: Network) -> OnlyRoutes {
+fn only_routes(network: Network) -> OnlyRoutes {
   var runs = Map<(Size, Size), Int>()
   section_of = network.observations.map(each => {
     section = runs.position_or_insert((min(each.from, each.to), max(each.from, each.to)), 0)
@@ -45,9 +45,22 @@ pub fn only_routes(network: Network) -> OnlyRoutes {
   found
 }
 
-// Returns the lines that a rejection turned into an only route, with their sections or by
-// themselves, in the network's order.
-pub fn suspects(before: OnlyRoutes, after: OnlyRoutes) -> List<Size> {
+// Returns the suspects of each of `lines`, if they're rejected from `network` in that order.
+pub fn suspects(take network: Network, lines: [Size]) -> List<List<Size>> {
+  var before = only_routes(network), found = List<List<Size>>()
+  for line in lines {
+    network.observations.retain(each => each.line != line)
+    after = only_routes(network)
+    found.push(new_only_routes(before, after))
+    before = after
+  }
+
+  found
+}
+
+// Returns the lines that have turned into an only route, with their sections or by themselves, in
+// the network's order.
+fn new_only_routes(before: OnlyRoutes, after: OnlyRoutes) -> List<Size> {
   after.sections.keys().filter(line => {
     not before.sections.has(line)
       or (after.observations.has(line) and not before.observations.has(line))

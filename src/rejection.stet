@@ -3,7 +3,7 @@
 // go.
 import ./ranking { Outlier }
 import ./division { Division, Proposal }
-import ./doubt { OnlyRoutes }
+import ./doubt
 import ./fit { Fit }
 import ./network { Network, Observation }
 import ./reach
@@ -18,17 +18,14 @@ pub data Policy {
 // An outlier has its standardized residual, as it was when rejected.
 pub type Reason = listed | outlier(F64)
 
-pub data Rejection {
-  observation: Observation,
-  reason: Reason,
-  suspects: List<Size>,  // The lines that this made an only route, or part of one, ascending.
-}
+pub data Rejection { observation: Observation, reason: Reason }
 
 pub data Rejections {
   in_order: List<Rejection>,
-  has_more: Bool,           // Whether the maximum left one that would go next.
-  is_doubtful: List<Bool>,  // A flag for each mark.
-}
+  suspects: List<List<Size>>,  // For each, the lines that it made an only route, or part of one.
+  has_more: Bool,              // Whether the maximum left one that would go next.
+  is_doubtful: List<Bool>,     // A flag for each mark.
+} where suspects.size == in_order.size
 
 // A line can't be rejected if it's the only route that's left from these marks to the benchmarks.
 pub data CutsOff { line: Size, marks: List<Text> }
@@ -84,7 +81,7 @@ pub fn reject_blunders(
   claim if succeeds { accounts_for(whole, result.0.network, result.1.in_order) }
   claim if succeeds { has_same_homes(result.0.division, divided) }
   claim if succeeds {
-    doubt.are_doubtful(trusted(result.0.network, result.1.in_order), result.1.is_doubtful)
+    doubt.are_doubtful(trusted(result.0.network, result.1.suspects), result.1.is_doubtful)
   }
 
   claim if succeeds { starts_with_listed(result.1.in_order, policy.listed) }
@@ -98,8 +95,8 @@ pub fn reject_blunders(
 
   claim if fails { would_cut_off(whole, policy.listed) }
 
-  var only_routes = doubt.only_routes(whole), rejected = List<Rejection>()
-  unlisted = reject_listed(whole, policy.listed, edit only_routes, edit rejected)
+  var rejected = List<Rejection>()
+  unlisted = reject_listed(whole, policy.listed, edit rejected)
   var kept = fit_in(divided, unlisted, sigma)
   var next = policy.next_to_reject(kept)
   while rejected.size - policy.listed.size < policy.max_count
@@ -110,12 +107,7 @@ pub fn reject_blunders(
     invariant if policy.limit is none { next is none and rejected.size == policy.listed.size }
 
     // A mark's only route has no redundancy, so it's unchecked and can't be an outlier.
-    (rest, rejection) = reject(
-      kept.network,
-      position,
-      :outlier(standardized),
-      edit only_routes,
-    ) catch _ {
+    (rest, rejection) = reject(kept.network, position, :outlier(standardized)) catch _ {
       panic("an outlier isn't a mark's only route")
     }
 
@@ -124,20 +116,16 @@ pub fn reject_blunders(
     next = policy.next_to_reject(kept)
   }
 
-  is_doubtful = doubt.doubtful_marks(trusted(kept.network, rejected))
-  (kept, Rejections { in_order: rejected, has_more: next is not none, is_doubtful })
+  suspects = doubt.suspects(whole, rejected.map(each => each.observation.line))
+  is_doubtful = doubt.doubtful_marks(trusted(kept.network, suspects))
+  (kept, Rejections { in_order: rejected, suspects, has_more: next is not none, is_doubtful })
 }
 
 fn Policy.next_to_reject(self, kept: Fit) -> Outlier? { ranking.next_to_reject(kept, try @limit) }
 
 // Returns the network without those lines. They go whatever their test says, so nothing is
 // adjusted.
-fn reject_listed(
-  take whole: Network,
-  lines: [Size],
-  edit only_routes: OnlyRoutes,
-  edit rejected: List<Rejection>,
-) -> Network {
+fn reject_listed(take whole: Network, lines: [Size], edit rejected: List<Rejection>) -> Network {
   proved require reach.is_reached(whole), rejected.is_empty()
 
   claim if succeeds {
@@ -160,7 +148,7 @@ fn reject_listed(
 
     position = kept.observations.find_where(each => each.line == line)
       else panic("a listed line has an observation, and is listed once")
-    (rest, rejection) = reject(kept, position, :listed, edit only_routes)
+    (rest, rejection) = reject(kept, position, :listed)
     rejected.push(rejection)
     kept = rest
   }
@@ -169,13 +157,7 @@ fn reject_listed(
 }
 
 // Returns the network without the observation at `at`, and its rejection, which is logged.
-// `only_routes` are those of `network`, and become those of the rest.
-fn reject(
-  network: Network,
-  at: Size,
-  reason: Reason,
-  edit only_routes: OnlyRoutes,
-) -> (Network, Rejection) {
+fn reject(network: Network, at: Size, reason: Reason) -> (Network, Rejection) {
   require at < network.observations.size
 
   claim if succeeds {
@@ -201,8 +183,7 @@ fn reject(
   }
 
   Log.line("rejected line {observation.line}")
-  before = replace(edit only_routes, doubt.only_routes(rest))
-  (rest, Rejection { observation, reason, suspects: doubt.suspects(before, only_routes) })
+  (rest, Rejection { observation, reason })
 }
 
 // Every mark keeps its home, even a junction that only a rejected observation called for.
@@ -218,12 +199,12 @@ fn fit_in(divided: Division, take rest: Network, sigma: F64?) -> Fit {
 }
 
 // Returns the kept observations that aren't suspects.
-fn trusted(kept: Network, rejected: [Rejection]) -> Network {
+fn trusted(kept: Network, suspects: [List<Size>]) -> Network {
   claim identical(result.marks, kept.marks)
   claim identical(result.observations, kept.observations.filter(observation => {
-    not rejected.any(each => each.suspects.has(observation.line))
+    not suspects.any(lines => lines.has(observation.line))
   }))
 
-  suspects = Set.of(rejected.flat_map(each => each.suspects))
-  Network { ..kept, observations: kept.observations.filter(each => not suspects.has(each.line)) }
+  suspected = Set.of(suspects.flat_map(lines => lines))
+  Network { ..kept, observations: kept.observations.filter(each => not suspected.has(each.line)) }
 }

@@ -79,7 +79,7 @@ test "any network loses what the model's does, and the rest is adjusted in the s
   expect rejections.has_more == (all.size > max_count)
   for at, each in rejections.in_order {
     expect each.reason is :outlier(value) and is_close(value, expected[at].standardized)
-    expect each.suspects == expected[at].suspects
+    expect rejections.suspects[at] == expected[at].suspects
   }
 
   rest = model.without(network, lines_of(rejections))
@@ -170,7 +170,8 @@ test "listed lines go first as the model's do, unless one would cut marks off" (
   (kept, rejections) = reject_blunders(network, divided, sigma, policy)
   expect lines_of(rejections) == lines and rejections.has_more == (outliers.size > max_count)
   for at, each in rejections.in_order {
-    expect (each.reason is :listed) == (at < listed.size) and each.suspects == suspects[at]
+    expect (each.reason is :listed) == (at < listed.size)
+      and rejections.suspects[at] == suspects[at]
   }
 
   expect kept.network == model.without(network, lines) and kept.division.homes == divided.homes

@@ -82,7 +82,7 @@ fn Report.blocks(self) -> Text {
 fn Report.rejected(self, rejections: Rejections) -> Text {
   var rows: List<List<Text>> = [observation_columns + ["standardized", "suspects"]]
   heights = @fit.adjustment.heights
-  for Rejection { observation, reason, suspects } in rejections.in_order {
+  for at, Rejection { observation, reason } in rejections.in_order {
     adjusted = heights[observation.to].value - heights[observation.from].value
     cells = @observation_cells(observation, adjusted - observation.difference)
     standardized: Text = match reason {
@@ -90,7 +90,7 @@ fn Report.rejected(self, rejections: Rejections) -> Text {
       :outlier(value) => fixed(value, 2)
     }
 
-    rows.push(cells + [standardized, line_ranges(suspects)])
+    rows.push(cells + [standardized, line_ranges(rejections.suspects[at])])
   }
 
   format_table(rows, [:right, :left, :left, :right, :right, :right, :left])
