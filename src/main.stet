@@ -46,7 +46,7 @@ claim before Report.text(shown) {
 // What it says is rejected and doubtful is what was found, untouched.
 claim before Report.text(shown) {
   if shown.rejections is some(listed) {
-    last rejection.reject_blunders returned (kept, found)
+    last rejection.fit_kept returned (kept, found)
       and identical(kept, shown.fit)
       and identical(found, listed)
   }
@@ -179,7 +179,7 @@ fn fit_kept(options: Options, take whole: Network, take divided: Division) -> (F
     max_count: options.max_rejected else default_max_rejected,
   }
 
-  (kept, rejections) = rejection.reject_blunders(whole, divided, sigma, policy) catch e {
+  (kept, rejections) = rejection.fit_kept(whole, divided, sigma, policy) catch e {
     message = "line {e.line} can't be rejected, since it's the only route left to a benchmark"
     fail Failure { cause: :refused, messages: ["{message} from these marks: {name_list(e.marks)}"] }
   }

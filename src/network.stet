@@ -17,3 +17,11 @@ pub data Network { marks: List<Mark>, observations: List<Observation> }
   where observations.all(each => each.from < marks.size and each.to < marks.size)
 
 pub fn Mark.is_benchmark(self) -> Bool { @fixed_height is not none }
+
+// Returns the network less the observation at `at`. It keeps every mark.
+pub fn Network.without(take self, at: Size) -> Network {
+  require at < @observations.size
+
+  _ = @observations.remove(at)
+  self
+}

@@ -1,4 +1,4 @@
-// Rejects the lines that the surveyor listed, and then blunders one at a time, adjusting the rest
+// Rejects the lines that the surveyor listed, and then outliers one at a time, adjusting the rest
 // again after each. An observation is known by its line here, since its position changes as others
 // go.
 import ./ranking { Outlier }
@@ -70,7 +70,7 @@ pub spec fn has_same_homes(a: Division, b: Division) -> Bool {
 
 // Returns the fit of the kept observations, and what was rejected. `divided` is the division of
 // `whole`, and `sigma` is as for a Fit.
-pub fn reject_blunders(
+pub fn fit_kept(
   take whole: Network,
   divided: Division,
   sigma: F64?,
@@ -95,50 +95,30 @@ pub fn reject_blunders(
 
   claim if fails { would_cut_off(whole, policy.listed) }
 
-  var rejected = List<Rejection>()
-  unlisted = reject_listed(whole, policy.listed, edit rejected)
-  var kept = fit_in(divided, unlisted, sigma)
-  var next = policy.next_to_reject(kept)
-  while rejected.size - policy.listed.size < policy.max_count
-      and next is some(Outlier { position, standardized }) {
-    invariant accounts_for(old whole, kept.network, rejected)
-    invariant has_same_homes(kept.division, divided)
-    invariant starts_with_listed(rejected, policy.listed)
-    invariant if policy.limit is none { next is none and rejected.size == policy.listed.size }
-
-    // A mark's only route has no redundancy, so it's unchecked and can't be an outlier.
-    (rest, rejection) = reject(kept.network, position, :outlier(standardized)) catch _ {
-      panic("an outlier isn't a mark's only route")
-    }
-
-    rejected.push(rejection)
-    kept = fit_in(divided, rest, sigma)
-    next = policy.next_to_reject(kept)
-  }
-
-  suspects = doubt.suspects(whole, rejected.map(each => each.observation.line))
+  (unlisted, listed) = reject_listed(whole, policy.listed)
+  (kept, outliers, has_more) = reject_outliers(unlisted, divided, sigma, policy)
+  in_order = listed + outliers
+  suspects = doubt.suspects(whole, in_order.map(each => each.observation.line))
   is_doubtful = doubt.doubtful_marks(trusted(kept.network, suspects))
-  (kept, Rejections { in_order: rejected, suspects, has_more: next is not none, is_doubtful })
+  (kept, Rejections { in_order, suspects, has_more, is_doubtful })
 }
 
-fn Policy.next_to_reject(self, kept: Fit) -> Outlier? { ranking.next_to_reject(kept, try @limit) }
-
-// Returns the network without those lines. They go whatever their test says, so nothing is
-// adjusted.
-fn reject_listed(take whole: Network, lines: [Size], edit rejected: List<Rejection>) -> Network {
-  proved require reach.is_reached(whole), rejected.is_empty()
+// Returns the network without those lines, and their rejections. They go whatever their test says,
+// so nothing is adjusted.
+fn reject_listed(take whole: Network, lines: [Size]) -> (Network, List<Rejection>) {
+  proved require reach.is_reached(whole)
 
   claim if succeeds {
-    reach.is_reached(result) and accounts_for(whole, result, rejected)
+    reach.is_reached(result.0) and accounts_for(whole, result.0, result.1)
   }
 
   claim if succeeds {
-    starts_with_listed(rejected, lines) and rejected.size == lines.size
+    starts_with_listed(result.1, lines) and result.1.size == lines.size
   }
 
   claim if fails { would_cut_off(whole, lines) }
 
-  var kept = whole
+  var kept = whole, rejected = List<Rejection>()
   for at, line in lines {
     invariant reach.is_reached(kept) and accounts_for(old whole, kept, rejected)
     invariant starts_with_listed(rejected, lines[..at]) and rejected.size == at
@@ -148,42 +128,70 @@ fn reject_listed(take whole: Network, lines: [Size], edit rejected: List<Rejecti
 
     position = kept.observations.find_where(each => each.line == line)
       else panic("a listed line has an observation, and is listed once")
-    (rest, rejection) = reject(kept, position, :listed)
+    rejection = Rejection { observation: kept.observations[position], reason: :listed }
+    kept = kept.without(position)
+    check_cuts_nothing_off(line, kept)
+    rejection.log()
     rejected.push(rejection)
-    kept = rest
   }
 
-  kept
+  (kept, rejected)
 }
 
-// Returns the network without the observation at `at`, and its rejection, which is logged.
-fn reject(network: Network, at: Size, reason: Reason) -> (Network, Rejection) {
-  require at < network.observations.size
+// Adjusts `network`, and again after each outlier that the policy rejects. Returns the last fit,
+// the rejections, and whether the maximum left one that would go next.
+fn reject_outliers(
+  take network: Network,
+  divided: Division,
+  sigma: F64?,
+  policy: Policy,
+) -> (Fit, List<Rejection>, Bool) {
+  proved require reach.is_reached(network), divided.suits(network)
 
-  claim if succeeds {
-    identical(result.0.marks, network.marks)
-      and identical(
-        result.0.observations,
-        network.observations[..at] + network.observations[at + 1..],
-      )
-      and identical(result.1.observation, network.observations[at])
-      and identical(result.1.reason, reason)
-      and reach.is_reached(result.0)
+  claim accounts_for(network, result.0.network, result.1)
+  claim has_same_homes(result.0.division, divided)
+  claim every each in result.1 { each.reason is :outlier(_) }
+  claim if policy.limit is none { result.1.is_empty() and not result.2 }
+  claim if result.2 { result.1.size >= policy.max_count }
+
+  var kept = fit_in(divided, network, sigma), rejected = List<Rejection>()
+  var next = policy.next_to_reject(kept)
+  while rejected.size < policy.max_count and next is some(Outlier { position, standardized }) {
+    invariant accounts_for(old network, kept.network, rejected)
+    invariant has_same_homes(kept.division, divided)
+    invariant every each in rejected { each.reason is :outlier(_) }
+    invariant if policy.limit is none { next is none and rejected.is_empty() }
+
+    observation = kept.network.observations[position]
+    rejection = Rejection { observation, reason: :outlier(standardized) }
+    rest = kept.network.without(position)
+
+    // A mark's only route has no redundancy, so it's unchecked and can't be an outlier.
+    check_cuts_nothing_off(observation.line, rest) catch _ {
+      panic("an outlier isn't a mark's only route")
+    }
+
+    rejection.log()
+    rejected.push(rejection)
+    kept = fit_in(divided, rest, sigma)
+    next = policy.next_to_reject(kept)
   }
 
-  Network { marks, observations } = network
-  observation = observations[at]
+  (kept, rejected, next is not none)
+}
 
-  // allow(slow-guard): It's one pass over the observations, and each rejection makes several anyway.
-  rest = Network { marks: copy marks, observations: observations[..at] + observations[at + 1..] }
+fn Policy.next_to_reject(self, kept: Fit) -> Outlier? { ranking.next_to_reject(kept, try @limit) }
+
+fn Rejection.log(self) { Log.line("rejected line {@observation.line}") }
+
+// `rest` is the network without that line.
+fn check_cuts_nothing_off(line: Size, rest: Network) {
+  claim succeeds == reach.is_reached(rest)
+
   is_unreached = reach.unreached(rest)
-  if is_unreached.has(true) {
-    cut_off = List.filled_by(marks.size, mark => mark).filter(mark => is_unreached[mark])
-    fail CutsOff { line: observation.line, marks: cut_off.map(mark => marks[mark].name) }
-  }
-
-  Log.line("rejected line {observation.line}")
-  (rest, Rejection { observation, reason })
+  if not is_unreached.has(true) { return }
+  cut_off = List.filled_by(rest.marks.size, mark => mark).filter(mark => is_unreached[mark])
+  fail CutsOff { line, marks: cut_off.map(mark => rest.marks[mark].name) }
 }
 
 // Every mark keeps its home, even a junction that only a rejected observation called for.

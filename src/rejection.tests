@@ -3,7 +3,7 @@ import ./samples { Layout, Runs, Survey, is_close, leveled_again, network_of, ob
 
 fn rejections_of(network: Network, sigma: F64?, limit: F64, max_count: Int = 100) -> Rejections {
   divided = division.divide(network, division.one_block(network))
-  reject_blunders(network, divided, sigma, Policy { limit, max_count }).1
+  fit_kept(network, divided, sigma, Policy { limit, max_count }).1
 }
 
 fn lines_of(rejections: Rejections) -> List<Size> {
@@ -72,7 +72,7 @@ test "any network loses what the model's does, and the rest is adjusted in the s
 ) {
   (network, sigma, limit) = (survey.network(), 0.7071, 4.321)
   divided = division.divide(network, layout.proposal())
-  (kept, rejections) = reject_blunders(network, divided, sigma, Policy { limit, max_count })
+  (kept, rejections) = fit_kept(network, divided, sigma, Policy { limit, max_count })
   all = model.rejected(network, sigma, limit)
   expected = all.first_items(max_count)
   expect lines_of(rejections) == expected.map(each => each.line)
@@ -124,7 +124,7 @@ test "a height that a blunder leaves wrong is doubtful, however often each line 
   network = with_blunders(leveled_again(survey.network(), runs), blunders)
   divided = division.divide(network, layout.proposal())
   policy = Policy { limit: 4.0, max_count: network.observations.size }
-  (kept, rejections) = reject_blunders(network, divided, 0.001, policy)
+  (kept, rejections) = fit_kept(network, divided, 0.001, policy)
   for mark, height in kept.adjustment.heights {
     expect is_close(height.value, 0.0) or rejections.is_doubtful[mark]
   }
@@ -154,7 +154,7 @@ test "listed lines go first as the model's do, unless one would cut marks off" (
     walked = model.walked(rest)
     cut_off = List.filled_by(network.marks.size, mark => mark).filter(mark => not walked.has(mark))
     if not cut_off.is_empty() {
-      _ = reject_blunders(network, divided, sigma, policy) catch refusal {
+      _ = fit_kept(network, divided, sigma, policy) catch refusal {
         expect refusal == CutsOff { line, marks: cut_off.map(mark => "M{mark}") }
         return
       }
@@ -167,7 +167,7 @@ test "listed lines go first as the model's do, unless one would cut marks off" (
   found = outliers.first_items(max_count)
   lines = listed + found.map(each => each.line)
   suspects.append(found.map(each => each.suspects))
-  (kept, rejections) = reject_blunders(network, divided, sigma, policy)
+  (kept, rejections) = fit_kept(network, divided, sigma, policy)
   expect lines_of(rejections) == lines and rejections.has_more == (outliers.size > max_count)
   for at, each in rejections.in_order {
     expect (each.reason is :listed) == (at < listed.size)
@@ -199,8 +199,8 @@ test "what a listed line says changes no height, and nothing else that's rejecte
 
   divided = division.divide(network, layout.proposal())
   policy = Policy { listed, limit: 2.0, max_count: 3 }
-  (kept, rejections) = reject_blunders(network, divided, none, policy)
-  (misread_kept, misread_rejections) = reject_blunders(misread, divided, none, policy)
+  (kept, rejections) = fit_kept(network, divided, none, policy)
+  (misread_kept, misread_rejections) = fit_kept(misread, divided, none, policy)
   expect lines_of(misread_rejections) == lines_of(rejections)
   for mark, height in kept.adjustment.heights {
     expect is_close(misread_kept.adjustment.heights[mark].value, height.value)
