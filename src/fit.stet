@@ -1,7 +1,7 @@
 // A network together with what adjusting it gave.
 import ./adjustment { Adjustment }
 import ./division { Division }
-import ./network { Network }
+import ./network { Network, Observation }
 import ./reach
 import ./statistics { Assessment }
 
@@ -28,4 +28,10 @@ pub fn Fit.new(take network: Network, take division: Division, sigma: F64?) -> F
   found = adjustment.adjust(network, division)
   assessment = statistics.assess(network, found, sigma)
   Fit { network, division, adjustment: found, assessment }
+}
+
+// The adjusted difference less the observed one, for an observation that had no part in this fit.
+pub fn Fit.residual_of_rejected(self, observation: Observation) -> F64 {
+  heights = @adjustment.heights
+  heights[observation.to].value - heights[observation.from].value - observation.difference
 }

@@ -22,10 +22,11 @@ pub data Rejection { observation: Observation, reason: Reason }
 
 pub data Rejections {
   in_order: List<Rejection>,
+  residuals: List<F64>,        // For each, from the final heights.
   suspects: List<List<Size>>,  // For each, the lines that it made an only route, or part of one.
   has_more: Bool,              // Whether the maximum left one that would go next.
   is_doubtful: List<Bool>,     // A flag for each mark.
-} where suspects.size == in_order.size
+} where residuals.size == in_order.size, suspects.size == in_order.size
 
 // A line can't be rejected if it's the only route that's left from these marks to the benchmarks.
 pub data CutsOff { line: Size, marks: List<Text> }
@@ -98,9 +99,10 @@ pub fn fit_kept(
   (unlisted, listed) = reject_listed(whole, policy.listed)
   (kept, outliers, has_more) = reject_outliers(unlisted, divided, sigma, policy)
   in_order = listed + outliers
+  residuals = in_order.map(each => kept.residual_of_rejected(each.observation))
   suspects = doubt.suspects(whole, in_order.map(each => each.observation.line))
   is_doubtful = doubt.doubtful_marks(trusted(kept.network, suspects))
-  (kept, Rejections { in_order, suspects, has_more, is_doubtful })
+  (kept, Rejections { in_order, residuals, suspects, has_more, is_doubtful })
 }
 
 // Returns the network without those lines, and their rejections. They go whatever their test says,

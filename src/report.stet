@@ -81,10 +81,8 @@ fn Report.blocks(self) -> Text {
 
 fn Report.rejected(self, rejections: Rejections) -> Text {
   var rows: List<List<Text>> = [observation_columns + ["standardized", "suspects"]]
-  heights = @fit.adjustment.heights
   for at, Rejection { observation, reason } in rejections.in_order {
-    adjusted = heights[observation.to].value - heights[observation.from].value
-    cells = @observation_cells(observation, adjusted - observation.difference)
+    cells = @observation_cells(observation, rejections.residuals[at])
     standardized: Text = match reason {
       :listed => "listed"
       :outlier(value) => fixed(value, 2)
@@ -97,7 +95,9 @@ fn Report.rejected(self, rejections: Rejections) -> Text {
 }
 
 fn Report.heights(self) -> Text {
-  var rows: List<List<Text>> = [["mark", "height (m)", "std error (mm)", "role"]]
+  var header: List<Text> = ["mark", "height (m)", "std error (mm)", "role"]
+  if @rejections is not none { header.push("doubt") }
+  var rows: List<List<Text>> = [header]
   for at, mark in @fit.network.marks {
     role: Text = match @fit.division.homes[at] {
       :block(block) => "block {@fit.division.block_names[block]}"
@@ -105,14 +105,17 @@ fn Report.heights(self) -> Text {
     }
 
     height = fixed(@fit.adjustment.heights[at].value, 5)
-    rows.push([mark.name, height, millimeters(@fit.assessment.standard_errors[at]), role])
-  }
-
-  if @rejections is some(rejections) {
-    rows[0].push("doubt")
-    for at, is_doubtful in rejections.is_doubtful {
-      rows[at + 1].push(if is_doubtful { "DOUBTFUL" } else { "-" })
+    var row: List<Text> = [
+      mark.name,
+      height,
+      millimeters(@fit.assessment.standard_errors[at]),
+      role,
+    ]
+    if @rejections is some(rejections) {
+      row.push(if rejections.is_doubtful[at] { "DOUBTFUL" } else { "-" })
     }
+
+    rows.push(row)
   }
 
   format_table(rows, [:left, :right, :right, :left, :left])
