@@ -3,10 +3,10 @@ import cli
 import io
 import system
 import ./adjustment
-import ./block_file
+import ./block_file { Listing }
 import ./division { Division, Proposal }
 import ./fit { Fit }
-import ./grid
+import ./grid { Point }
 import ./input { InvalidInput, NonNegative, Positive }
 import ./junctions { Junctions }
 import ./line_list
@@ -17,9 +17,9 @@ import ./report { Report, name_list }
 
 // The network that's checked is the one that was read, with the benchmarks that were read.
 claim before reach.check(checked) {
-  last input.read_benchmarks returned listed
+  last input.read_benchmarks returned benchmarks
     and last input.read_network(_, given) returned network
-    and identical(given, listed)
+    and identical(given, benchmarks)
     and identical(network, checked)
 }
 
@@ -30,7 +30,7 @@ claim before adjustment.adjust(adjusted, _) { reach.is_reached(adjusted) }
 // proposal that the options asked for.
 claim before Report.text(shown) {
   last input.read_network returned network
-    and last propose(_, given) returned (proposal, _)
+    and last propose(_, given, _) returned proposal
     and identical(given, network)
     and rejection.has_same_homes(shown.fit.division, division.divide(network, proposal))
 }
@@ -45,10 +45,10 @@ claim before Report.text(shown) {
 
 // What it says is rejected and doubtful is what was found, untouched.
 claim before Report.text(shown) {
-  if shown.rejections is some(listed) {
+  if shown.rejections is some(rejections) {
     last rejection.fit_kept returned (kept, found)
       and identical(kept, shown.fit)
-      and identical(found, listed)
+      and identical(found, rejections)
   }
 }
 
@@ -124,27 +124,26 @@ fn read_file<T: Owned>(file: cli.File, parse: fn(Str) -> T fails InvalidInput) -
   }
 }
 
-// Returns the division that the options ask for, and the marks that its file lists.
-fn propose(options: Options, network: Network) -> (Proposal, List<Text>) {
+// What's in the file of --blocks or of --grid.
+type DivisionFile = blocks(List<Listing>) | grid(Map<Text, Point>)
+
+fn read_division_file(options: Options, network: Network) -> DivisionFile? {
   if options.blocks is some(file) {
     listings = read_file(file, input.read_blocks)
-    listed = Set.of(listings.map(each => each.mark))
-    check_listed(file, network, name => listed.has(name))
-    return (block_file.proposal(network, listings), listed.keys())
+    names = Set.of(listings.map(each => each.mark))
+    check_has_every_mark(file, network, name => names.has(name))
+    return :blocks(listings)
   }
 
-  if options.grid is some(file) {
-    points = read_file(file, input.read_points)
-    check_listed(file, network, name => points.has(name))
-    return (grid.proposal(network, points, options.cells), points.keys())
-  }
-
-  (division.one_block(network), [])
+  file = try options.grid
+  points = read_file(file, input.read_points)
+  check_has_every_mark(file, network, name => points.has(name))
+  :grid(points)
 }
 
-// A mark that's missing from the list is most likely a misspelling in the observations.
-fn check_listed(file: cli.File, network: Network, is_listed: fn(Str) -> Bool) {
-  missing = network.marks.filter(mark => not mark.is_benchmark() and not is_listed(mark.name))
+// A mark that's missing from the file is most likely a misspelling in the observations.
+fn check_has_every_mark(file: cli.File, network: Network, has_mark: fn(Str) -> Bool) {
+  missing = network.marks.filter(mark => not mark.is_benchmark() and not has_mark(mark.name))
   if not missing.is_empty() {
     names = name_list(missing.map(mark => mark.name))
     fail Failure {
@@ -152,6 +151,30 @@ fn check_listed(file: cli.File, network: Network, is_listed: fn(Str) -> Bool) {
       messages: ["{file.text()}: these marks aren't listed: {names}"],
     }
   }
+}
+
+fn propose(file: DivisionFile?, network: Network, cells: grid.Cells?) -> Proposal {
+  match file {
+    some(:blocks(listings)) => block_file.proposal(network, listings)
+    some(:grid(points)) => grid.proposal(network, points, cells)
+    none => division.one_block(network)
+  }
+}
+
+// Returns the marks that those two files name and no observation does, once each.
+fn unobserved_marks(
+  network: Network,
+  benchmarks: Map<Text, F64>,
+  file: DivisionFile?,
+) -> List<Text> {
+  in_file: List<Text> = match file {
+    some(:blocks(listings)) => listings.map(each => each.mark)
+    some(:grid(points)) => points.keys()
+    none => []
+  }
+
+  observed = Set.of(network.marks.map(mark => mark.name))
+  Set.of((benchmarks.keys() + in_file).filter(name => not observed.has(name))).keys()
 }
 
 fn unreached_message(names: [Text]) -> Text {
@@ -232,10 +255,9 @@ fn run(options: Options) {
     fail Failure { cause: :refused, messages: e.parts.map(names => unreached_message(names)) }
   }
 
-  (proposal, listed) = propose(options, network)
-  divided = division.divide(network, proposal)
-  observed = Set.of(network.marks.map(mark => mark.name))
-  unobserved = Set.of(benchmarks.keys() + listed).difference(observed).keys()
+  division_file = read_division_file(options, network)
+  divided = division.divide(network, propose(division_file, network, options.cells))
+  unobserved = unobserved_marks(network, benchmarks, division_file)
   (kept, rejections) = fit_kept(options, network, divided)
   text = Report { fit: kept, rejections, unobserved }.text()
   io.write_stdout(text) catch e {
