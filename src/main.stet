@@ -12,7 +12,7 @@ import ./junctions { Junctions }
 import ./line_list
 import ./network { Network }
 import ./reach
-import ./rejection { Policy, Rejections }
+import ./rejection { CutsOff, Policy, Rejections }
 import ./report { Report, name_list }
 
 // The network that's checked is the one that was read, with the benchmarks that were read.
@@ -106,6 +106,8 @@ Options is cli.Cli {
   reject_lines as "--reject-lines LINES"
 }
 
+fn Options.sigma_in_meters(self) -> F64? { @sigma.map(millimeters => millimeters / 1000.0) }
+
 table Cause   | exit_code: u8 {
   refused     | 1
   unreadable  | 2
@@ -114,14 +116,27 @@ table Cause   | exit_code: u8 {
 
 data Failure { cause: Cause, messages: List<Text> }
 
+fn refused(take messages: List<Text>) -> Failure { Failure { cause: :refused, messages } }
+
+fn unreached_message(names: [Text]) -> Text {
+  "no benchmark reaches these marks: {name_list(names)}"
+}
+
+fn no_observation_message(file: cli.File, number: Str) -> Text {
+  "{file.text()}: line {number} has no observation to reject"
+}
+
+fn cuts_off_message(cut: CutsOff) -> Text {
+  "line {cut.line} can't be rejected, since it's the only route left to a benchmark "
+    + "from these marks: {name_list(cut.marks)}"
+}
+
 fn read_file<T: Owned>(file: cli.File, parse: fn(Str) -> T fails InvalidInput) -> T {
   text = io.read_text(file.path()) catch e {
     fail Failure { cause: :unreadable, messages: [e.unquoted()] }
   }
 
-  parse(text) catch e {
-    fail Failure { cause: :refused, messages: ["{file.text()}:{e.line}: {e.message}"] }
-  }
+  parse(text) catch e { fail refused(["{file.text()}:{e.line}: {e.message}"]) }
 }
 
 // What's in the file of --blocks or of --grid.
@@ -146,10 +161,7 @@ fn check_has_every_mark(file: cli.File, network: Network, has_mark: fn(Str) -> B
   missing = network.marks.filter(mark => not mark.is_benchmark() and not has_mark(mark.name))
   if not missing.is_empty() {
     names = name_list(missing.map(mark => mark.name))
-    fail Failure {
-      cause: :refused,
-      messages: ["{file.text()}: these marks aren't listed: {names}"],
-    }
+    fail refused(["{file.text()}: these marks aren't listed: {names}"])
   }
 }
 
@@ -177,34 +189,31 @@ fn unobserved_marks(
   Set.of((benchmarks.keys() + in_file).filter(name => not observed.has(name))).keys()
 }
 
-fn unreached_message(names: [Text]) -> Text {
-  "no benchmark reaches these marks: {name_list(names)}"
-}
-
-fn fit_kept(options: Options, take whole: Network, take divided: Division) -> (Fit, Rejections?) {
-  proved require reach.is_reached(whole), divided.divides(whole)
-
-  sigma = options.sigma.map(millimeters => millimeters / 1000.0)
-  if options.reject is none and options.reject_lines.is_empty() {
-    return (Fit(whole, divided, sigma), none)
+// Returns none unless the options ask for rejecting.
+fn rejection_policy(options: Options, network: Network) -> Policy? {
+  if options.reject is none and options.reject_lines.is_empty() { return none }
+  listed = line_list.lines(options.reject_lines, network) catch e {
+    fail refused(e.numbers.map(number => no_observation_message(options.observations, number)))
   }
 
-  listed = line_list.lines(options.reject_lines, whole) catch e {
-    file = options.observations.text()
-    messages: List<Text> =
-      e.numbers.map(number => "{file}: line {number} has no observation to reject")
-    fail Failure { cause: :refused, messages }
-  }
-
-  policy = Policy {
+  Policy {
     listed,
     limit: options.reject,
     max_count: options.max_rejected else default_max_rejected,
   }
+}
 
-  (kept, rejections) = rejection.fit_kept(whole, divided, sigma, policy) catch e {
-    message = "line {e.line} can't be rejected, since it's the only route left to a benchmark"
-    fail Failure { cause: :refused, messages: ["{message} from these marks: {name_list(e.marks)}"] }
+fn fit_network(
+  take whole: Network,
+  take divided: Division,
+  sigma: F64?,
+  policy: Policy?,
+) -> (Fit, Rejections?) {
+  proved require reach.is_reached(whole), divided.divides(whole)
+
+  asked = policy else return (Fit(whole, divided, sigma), none)
+  (kept, rejections) = rejection.fit_kept(whole, divided, sigma, asked) catch e {
+    fail refused([cuts_off_message(e)])
   }
 
   (kept, rejections)
@@ -251,14 +260,14 @@ fn run(options: Options) {
 
   benchmarks = read_file(options.benchmarks, input.read_benchmarks)
   network = read_file(options.observations, text => input.read_network(text, benchmarks))
-  reach.check(network) catch e {
-    fail Failure { cause: :refused, messages: e.parts.map(names => unreached_message(names)) }
-  }
+  reach.check(network) catch e { fail refused(e.parts.map(names => unreached_message(names))) }
 
   division_file = read_division_file(options, network)
   divided = division.divide(network, propose(division_file, network, options.cells))
   unobserved = unobserved_marks(network, benchmarks, division_file)
-  (kept, rejections) = fit_kept(options, network, divided)
+  policy = rejection_policy(options, network)
+  (kept, rejections) = fit_network(network, divided, options.sigma_in_meters(), policy)
+
   text = Report { fit: kept, rejections, unobserved }.text()
   io.write_stdout(text) catch e {
     fail Failure { cause: :output_lost, messages: ["the report is incomplete: {e.unquoted()}"] }
