@@ -79,6 +79,7 @@ pub fn fit_kept(
 ) -> (Fit, Rejections) {
   proved require reach.is_reached(whole), divided.divides(whole)
 
+  claim if succeeds { last Fit.new returned made and identical(result.0, made) }
   claim if succeeds { accounts_for(whole, result.0.network, result.1.in_order) }
   claim if succeeds { has_same_homes(result.0.division, divided) }
   claim if succeeds {
@@ -150,6 +151,7 @@ fn reject_outliers(
 ) -> (Fit, List<Rejection>, Bool) {
   proved require reach.is_reached(network), divided.suits(network)
 
+  claim last Fit.new returned made and identical(result.0, made)
   claim accounts_for(network, result.0.network, result.1)
   claim has_same_homes(result.0.division, divided)
   claim every each in result.1 { each.reason is :outlier(_) }
