@@ -15,6 +15,8 @@ import ./reach
 import ./rejection { CutsOff, Policy, Rejections }
 import ./report { Report, name_list }
 
+// What's promised of the adjustment
+
 // The network that's checked is the one that was read, with the benchmarks that were read.
 claim before reach.check(checked) {
   last input.read_benchmarks returned benchmarks
@@ -26,6 +28,23 @@ claim before reach.check(checked) {
 // Nothing is adjusted until benchmarks are known to reach all of it.
 claim before adjustment.adjust(adjusted, _) { reach.is_reached(adjusted) }
 
+// The division that's adjusted is the one that was made of that network.
+claim before adjustment.adjust(adjusted, used) {
+  last division.divide(divided, _) returned made
+    and identical(divided, adjusted)
+    and identical(made, used)
+}
+
+// The junction system only changes by whole blocks.
+claim never uses junctions.add_block except [adjustment.contribute]
+claim never uses Junctions.add except [junctions.add_block]
+claim never uses Junctions.mark_finished except [junctions.add_block]
+
+// What's promised of the report
+
+// The report is of the network and the division that were adjusted, and of what that gave.
+claim before Report.text(shown) { last Fit.new returned made and identical(shown.fit, made) }
+
 // The blocks and the roles that are reported are those of the whole network, divided by the
 // proposal that the options asked for.
 claim before Report.text(shown) {
@@ -33,6 +52,16 @@ claim before Report.text(shown) {
     and last propose(_, given, _) returned proposal
     and identical(given, network)
     and rejection.has_same_homes(shown.fit.division, division.divide(network, proposal))
+}
+
+// Each block that the surveyor gave an observed mark is reported exactly once.
+claim before Report.text(shown) {
+  last cli.read<Options> returned options
+    and if options.blocks is not none {
+      last input.read_network returned network
+        and last input.read_blocks returned listings
+        and block_file.are_given_blocks(shown.fit.division.block_names, network, listings)
+    }
 }
 
 // The report has each observation that was read exactly once, as kept or as rejected.
@@ -52,20 +81,26 @@ claim before Report.text(shown) {
   }
 }
 
-// The division that's adjusted is the one that was made of that network.
-claim before adjustment.adjust(adjusted, used) {
-  last division.divide(divided, _) returned made
-    and identical(divided, adjusted)
-    and identical(made, used)
+// The lines that are reported as listed are just those that the surveyor listed, in that order.
+claim before Report.text(shown) {
+  last cli.read<Options> returned options and match shown.rejections {
+    some(rejections) => any lines: List<Size> {
+      line_list.are_read_as(options.reject_lines, lines)
+        and rejection.starts_with_listed(rejections.in_order, lines)
+    }
+    none => options.reject_lines.is_empty()
+  }
 }
 
-// The junction system only changes by whole blocks.
-claim never uses junctions.add_block except [adjustment.contribute]
-claim never uses Junctions.add except [junctions.add_block]
-claim never uses Junctions.mark_finished except [junctions.add_block]
-
-// The report is of the network and the division that were adjusted, and of what that gave.
-claim before Report.text(shown) { last Fit.new returned made and identical(shown.fit, made) }
+// Without --reject, nothing else is rejected, and nothing is said to be left.
+claim before Report.text(shown) {
+  last cli.read<Options> returned options
+    and if options.reject is none and shown.rejections is some(rejections) {
+      not options.reject_lines.is_empty()
+        and not rejections.has_more
+        and every each in rejections.in_order { each.reason is :listed }
+    }
+}
 
 // Apart from the help, that report is all that goes to standard output.
 claim before io.write_stdout(printed) { last Report.text returned text and printed == text }
@@ -173,7 +208,7 @@ fn propose(file: DivisionFile?, network: Network, cells: grid.Cells?) -> Proposa
   }
 }
 
-// Returns the marks that those two files name and no observation does, once each.
+// Returns the marks that the other files name and no observation does, once each.
 fn unobserved_marks(
   network: Network,
   benchmarks: Map<Text, F64>,
@@ -224,35 +259,6 @@ fn run(options: Options) {
   claim every reach.check(_) failed refusal {
     fails Failure { cause: :refused, messages }
       and messages == refusal.parts.map(names => unreached_message(names))
-  }
-
-  // The lines that are reported as listed are just those that the surveyor listed, in that order.
-  claim before Report.text(shown) {
-    match shown.rejections {
-      some(rejections) => any lines: List<Size> {
-        line_list.are_read_as(options.reject_lines, lines)
-          and rejection.starts_with_listed(rejections.in_order, lines)
-      }
-      none => options.reject_lines.is_empty()
-    }
-  }
-
-  // Without --reject, nothing else is rejected, and nothing is said to be left.
-  claim before Report.text(shown) {
-    if options.reject is none and shown.rejections is some(rejections) {
-      not options.reject_lines.is_empty()
-        and not rejections.has_more
-        and every each in rejections.in_order { each.reason is :listed }
-    }
-  }
-
-  // Each block that the surveyor gave an observed mark is reported exactly once.
-  claim before Report.text(shown) {
-    if options.blocks is not none {
-      last input.read_network returned network
-        and last input.read_blocks returned listings
-        and block_file.are_given_blocks(shown.fit.division.block_names, network, listings)
-    }
   }
 
   // A run only succeeds if all of the report was written.
