@@ -58,3 +58,16 @@ test "a witness mark keeps a benchmark that has moved from being doubtful" with 
     expect section(report, "Heights").has("Witness 62.47500 0.14 block all -")
   })
 }
+
+test "without --sigma, a benchmark that's a meter off shows only in a huge sigma" with scenarios {
+  with_tool(() => {
+    write_file("town.csv", mended_town_observations)
+    write_file("fixed.csv", town_benchmarks.replace("61.8750", "62.8750"))
+    expect section(report_of("town.csv fixed.csv --reject 0"), "Summary").last_items(4) == [
+      "sigma of unit weight 212.99 mm, estimated from the residuals",
+      "outliers 0 standardized beyond 2.45",
+      "rejected 0",
+      "doubtful marks 0",
+    ]
+  })
+}

@@ -1,7 +1,10 @@
 // Reading the files: every row counts, or the file is refused at the line of its mistake.
 import server/scenarios { CommandResult, run_command, write_file }
 import ../main { with_tool }
-import ./inputs { town_benchmarks, town_blocks, town_coordinates, town_observations, write_town }
+import ./inputs {
+  mended_town_observations, town_benchmarks, town_blocks, town_coordinates, town_observations,
+  write_town,
+}
 import ./outputs { cells, report_of, rows_of, saved_report }
 
 test "columns may be in any order and case, and each row has a length or a weight" with scenarios {
@@ -43,6 +46,26 @@ test "a row that begins with # isn't a comment" with scenarios {
     report = report_of("lines.csv fixed.csv --sigma 1")
     expect rows_of(report, "Heights").has("#B 100.95000 1.87 block all")
     expect report == saved_report("hash_row")
+  })
+}
+
+test "rows that are pasted twice count as new leveling" with scenarios {
+  with_tool(() => {
+    write_town()
+    (copies, error) = each((1, "0.98"), (2, "0.69"))
+    (header, some(lines)) = mended_town_observations.cut('\n') else panic("there's a header")
+    write_file("town.csv", "{header}\n{lines.repeat(copies)}")
+    report = report_of("town.csv fixed.csv --sigma 1")
+    expect rows_of(report, "Heights").has("Mill 9.23057 {error} block all")
+  })
+}
+
+test "a file that isn't UTF-8 can't be read" with scenarios {
+  with_tool(() => {
+    // This is Mühle in Windows-1252.
+    write_file("fixed.csv", concat(["mark,height\nM", [0xfc], "hle,100\n"]))
+    expect run_command("loop.csv fixed.csv")
+      == CommandResult { exit_code: 2, stderr: "helmert: fixed.csv: it isn't UTF-8 text\n" }
   })
 }
 

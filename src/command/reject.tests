@@ -2,7 +2,7 @@
 import server/scenarios { run_command, write_file }
 import ../main { with_tool }
 import ./inputs { write_town, write_worse_town }
-import ./outputs { expect_progress, report_of, rows_of, saved_report, section }
+import ./outputs { cells, expect_progress, report_of, rows_of, saved_report, section }
 
 test "--reject takes out the town's blunder, in the surveyor's blocks" with scenarios {
   with_tool(() => {
@@ -21,6 +21,17 @@ test "--reject 0 finds two blunders by an estimated sigma" with scenarios {
     expect rows_of(report, "Rejected")
       == ["4 Mill Church 8.82660 -502.52 -2.64 -", "13 Bridge Tower 24.63130 -30.39 -2.44 -"]
     expect report == saved_report("town_two_blunders")
+  })
+}
+
+test "by an estimated sigma, --reject 0 can reject good work and leave errors of 0" with scenarios {
+  with_tool(() => {
+    // One loop closes exactly, and the other to 1 mm.
+    loops = "A,B,1,1\nB,C,1,1\nC,A,-2,1\nA,D,1,1\nD,E,1,1\nE,A,-2.001,1\n"
+    write_file("lines.csv", "from,to,difference,length\n" + loops)
+    report = report_of("lines.csv fixed.csv --reject 0")
+    expect rows_of(report, "Rejected") == ["5 A D 1.00000 1.00 1.41 6-7"]
+    expect rows_of(report, "Heights").all(row => cells(row)[2] == "0.00")
   })
 }
 
