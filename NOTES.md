@@ -56,13 +56,16 @@ None.
 - In a list of marks, a name with a comma or a quote in it is quoted, as in CSV.
 
 ### Outliers and rejecting
-- Outliers are ranked by the size of their standardized residuals, and those within one part in a
-  million of the largest tie with it, both for `--reject` and for the summary's worst.
+- An outlier that's within one part in a million of the largest ties with it, both for `--reject`
+  and for the summary's worst.
 - A standardized residual that's within one part in a billion of `--reject`'s limit isn't beyond it.
 - A close call isn't settled for the summary's worst, so where rounding decides, it can differ
   between divisions, or from the line that `--reject` takes.
 - An estimated sigma and its test are worked out afresh after each rejection, and a rejected
   observation never comes back.
+- A suspect stays listed under each rejection that made it one, even if it's rejected later.
+- A mark's lines to two different benchmarks are two sections. A section that was already an only
+  route, such as a spur, isn't turned into one again, but its last line is a suspect if the others go.
 - The progress messages name each rejected line, and say when a close call is settled.
 - A number in `--reject-lines` is digits alone, with no sign or space, and may be of any size. Zeros
   in front are ignored, so `7,07` has a number twice.

@@ -127,8 +127,8 @@ blocks, one of its ends becomes a junction too.
 divided and whatever order the blocks finish in. If a height or a difference is over 10 km, that
 becomes one part in 10^10 of the largest. They're printed to 0.01 mm, a benchmark's too.
 
-With `--blocks`, a block is reported if you give it an observed mark, even if all of its marks are
-junctions. The blocks come in the order of their first row that has such a mark.
+With `--blocks`, the report has just the blocks that you give an observed mark, even those whose
+marks are all junctions. They come in the order of their first row that has such a mark.
 
 With `--grid`, `--cells N` cuts the marks' extent into N by N equal cells. By default the grid has
 the fewest cells that hold up to 2,000 marks on average, or just one if those would be slow, as they
@@ -146,7 +146,8 @@ nodal marks are much quicker, and 860,000 such observations take 3 s.
 - **Sigma** is the standard error of an observation of weight 1, and scales all the others. It's
   estimated from the residuals unless you give `--sigma`.
 - **A residual** is the adjusted difference less the observed one. Its **redundancy** is the share
-  of a blunder that would show in it. Its **standardized** value is in its own standard errors.
+  of a blunder that would show in it. Its **standardized** value is the residual divided by its own
+  standard error.
 - **OUTLIER** marks a residual that a good observation would reach one time in 1,000, by Baarda's
   test with `--sigma`, and by Pope's without. It still counts in the adjustment.
 - **The worst** outlier has the standardized residual that's largest in size before rounding, and
@@ -173,8 +174,8 @@ The report is then of the kept observations, and tells you what to level again:
   standardized residual as it was when rejected.
 - **Suspects** are the kept lines that a rejection turned into the only route from some mark to the
   benchmarks, and every line of each section that it turned into one. A section is all the kept
-  lines between the same two marks. Along a line of sections the data can't say which is wrong, so
-  level these again too. A suspect stays listed if it's rejected later, or is a suspect again.
+  lines between the same two marks, in either direction, anywhere in the file. Along a line of
+  sections the data can't say which is wrong, so level these again too.
 - **DOUBTFUL** marks a height that may be off by the whole blunder, since every route from it to a
   benchmark uses a rejected line or a suspect. A benchmark is doubtful if all its observations are
   rejected or suspects, since it may have moved, unless it's the only one. It keeps its height.
