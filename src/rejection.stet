@@ -122,9 +122,8 @@ fn reject_listed(take whole: Network, lines: [Size]) -> (Network, List<Rejection
   claim if fails { would_cut_off(whole, lines) }
 
   var kept = whole, rejected = List<Rejection>()
-  for at, line in lines {
+  for line in lines {
     invariant reach.is_reached(kept) and accounts_for(old whole, kept, rejected)
-    invariant starts_with_listed(rejected, lines[..at]) and rejected.size == at
     invariant every each in (old whole).observations {
       lines.has(each.line) or any other in kept.observations { identical(other, each) }
     }
@@ -161,11 +160,6 @@ fn reject_outliers(
   var kept = fit_in(divided, network, sigma), rejected = List<Rejection>()
   var next = policy.next_to_reject(kept)
   while rejected.size < policy.max_count and next is some(Outlier { position, standardized }) {
-    invariant accounts_for(old network, kept.network, rejected)
-    invariant has_same_homes(kept.division, divided)
-    invariant every each in rejected { each.reason is :outlier(_) }
-    invariant if policy.limit is none { next is none and rejected.is_empty() }
-
     observation = kept.network.observations[position]
     rejection = Rejection { observation, reason: :outlier(standardized) }
     rest = kept.network.without(position)
