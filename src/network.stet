@@ -22,6 +22,9 @@ pub fn Mark.is_benchmark(self) -> Bool { @fixed_height is not none }
 pub fn Network.without(take self, at: Size) -> Network {
   require at < @observations.size
 
+  claim identical(result.marks, @marks)
+  claim identical(result.observations, @observations[..at] + @observations[at + 1..])
+
   _ = @observations.remove(at)
   self
 }
